@@ -1,0 +1,2 @@
+# bins
+A Stet package that cuts items into ordered bins.
