@@ -1,0 +1,91 @@
+// The edges of a row of bins, and the rules that say where a key belongs among them.
+
+// Which of the two bins that meet at an edge holds a key that's exactly on it.
+pub type Owner =
+  | above  // [0, 18), [18, 65)
+  | below  // (0, 18], (18, 65]
+
+// One outer edge has no bin on its owner's side: the last if edges belong above, and otherwise the
+// first. This says what becomes of a key that's exactly on it.
+pub type Outer =
+  | included  // It joins the nearest bin: [0, 18), [18, 65]
+  | excluded  // It's high or low: [0, 18), [18, 65)
+  | own_bin   // It has a bin to itself: [0, 18), [18, 65), [65, 65]
+
+// Where a key belongs. Bins are numbered from 0.
+pub type Place = missing | low | bin(Int) | high
+
+pub type Problem = too_few_edges | edge_is_nan(index: Int) | edge_out_of_order(index: Int)
+
+Problem is Shown {
+  fn text(self) -> Text {
+    match self {
+      :too_few_edges => "there are too few different edges to make a bin"
+      :edge_is_nan(index) => "the edge at index {index} isn't a number"
+      :edge_out_of_order(index) => "the edge at index {index} is less than the one before it"
+    }
+  }
+}
+
+pub type Edges<K: Ordered + Copy + Owned> {
+  pub readonly points: List<K>,
+  pub readonly owner: Owner,
+  pub readonly outer: Outer,
+}
+  claim @points.size >= if @outer == :own_bin { 1 } else { 2 }, "must have at least one bin"
+  claim every point in @points { point == point }, "must have no edge that's a NaN"
+  claim every i in 1..@points.size { @points[i - 1] < @points[i] }, "must strictly increase"
+
+Edges is Equal
+
+// Makes edges from points in ascending order. A point that's repeated counts once.
+pub fn Edges.new(points: [K], owner: Owner = :above, outer: Outer = :included) -> Edges<K>
+    fails Problem {
+  for index, point in points {
+    if is_nan(point) { fail :edge_is_nan(index) }
+
+    // Sorting them would hide a slip such as [0, 81, 65].
+    if index > 0 and point < points[index - 1] { fail :edge_out_of_order(index) }
+  }
+
+  var different = copy points
+  different.dedup()
+  if different.size < if outer == :own_bin { 1 } else { 2 } { fail :too_few_edges }
+  Edges { points: different, owner, outer }
+}
+
+pub fn Edges.bin_count(self) -> Int { @cuts().size + 1 }
+
+// Returns where a key belongs. A key that's none or a NaN is missing.
+pub fn Edges.place(self, key: K?) -> Place {
+  value = key else return :missing
+  if is_nan(value) { return :missing }
+  if value < @lowest() or (value == @lowest() and not @includes_lowest()) { return :low }
+  if value > @highest() or (value == @highest() and not @includes_highest()) { return :high }
+  :bin(@cuts().partition_point(cut => is_past(value, cut, @owner)))
+}
+
+// The edges that have a bin on both sides.
+fn Edges.cuts(self) -> [K] {
+  match (@outer, @owner) {
+    (:own_bin, :above) => @points[1..]
+    (:own_bin, :below) => @points[..@points.size - 1]
+    (:included | :excluded, _) => @points[1..@points.size - 1]
+  }
+}
+
+fn Edges.lowest(self) -> K { @points[0] }
+fn Edges.highest(self) -> K { @points[@points.size - 1] }
+fn Edges.includes_lowest(self) -> Bool { @owner == :above or @outer != :excluded }
+fn Edges.includes_highest(self) -> Bool { @owner == :below or @outer != :excluded }
+
+// Whether a key belongs on the upper side of an edge.
+fn is_past<K: Ordered>(key: K, edge: K, owner: Owner) -> Bool {
+  match owner {
+    :above => key >= edge
+    :below => key > edge
+  }
+}
+
+// This also finds a NaN inside a tuple or a record.
+fn is_nan<K: Ordered>(key: K) -> Bool { key != key }

@@ -1,0 +1,43 @@
+fn places(edges: Edges<Int>, keys: [Int]) -> List<Place> { keys.map(key => edges.place(key)) }
+
+test "an edge belongs to the bin above it, and the last bin includes its end" {
+  expect places(Edges.new([0, 18, 65]), [-1, 0, 17, 18, 65, 66])
+    == [:low, :bin(0), :bin(0), :bin(1), :bin(1), :high]
+}
+
+test "an edge can belong to the bin below it" {
+  expect places(Edges.new([0, 18, 65], :below), [-1, 0, 18, 19, 65, 66])
+    == [:low, :bin(0), :bin(0), :bin(1), :bin(1), :high]
+}
+
+test "the outer edge can be excluded" {
+  expect places(Edges.new([0, 18, 65], :above, :excluded), [0, 18, 65]) == [:bin(0), :bin(1), :high]
+  expect places(Edges.new([0, 18, 65], :below, :excluded), [0, 18, 65]) == [:low, :bin(0), :bin(1)]
+}
+
+test "the outer edge can have a bin to itself" {
+  expect places(Edges.new([0, 18], :above, :own_bin), [0, 17, 18, 19])
+    == [:bin(0), :bin(0), :bin(1), :high]
+  expect places(Edges.new([0, 18], :below, :own_bin), [-1, 0, 1, 18])
+    == [:low, :bin(0), :bin(1), :bin(1)]
+  expect places(Edges.new([7], each(Owner.all), :own_bin), [6, 7, 8]) == [:low, :bin(0), :high]
+}
+
+test "none and NaN are missing, and the infinities are low and high" {
+  edges = Edges<F64>.new([-1.0, 0.0, 1.0], each(Owner.all))
+  expect edges.place(none) == :missing and edges.place(F64.nan()) == :missing
+  expect edges.place(-F64.infinity()) == :low and edges.place(F64.infinity()) == :high
+  expect edges.place(-0.0) == edges.place(0.0)
+}
+
+test "a repeated edge counts once" {
+  edges = Edges<Int>.new([0, 0, 5, 5, 5, 9])
+  expect edges.points == [0, 5, 9] and edges.bin_count() == 2
+}
+
+test "edges that can't make bins are refused" {
+  expect Edges<Int>.new([], :above, each(Outer.all)) fails :too_few_edges
+  expect Edges<Int>.new([5, 5]) fails :too_few_edges
+  expect Edges<Int>.new([0, 81, 65]) fails :edge_out_of_order(2)
+  expect Edges<F64>.new([0.0, F64.nan(), 1.0]) fails :edge_is_nan(1)
+}
