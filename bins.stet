@@ -9,3 +9,4 @@ pub type Owner = bounds.Owner
 pub type Outer = bounds.Outer
 pub type Place = bounds.Place
 pub type Problem = bounds.Problem
+pub type Range<K> = bounds.Range<K>

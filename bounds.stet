@@ -15,6 +15,22 @@ pub type Outer =
 // Where a key belongs. Bins are numbered from 0.
 pub type Place = missing | low | bin(Int) | high
 
+// The keys that one bin holds. It prints as an interval, such as "[0, 18)".
+pub data Range<K> { from: K, to: K, includes_from: Bool, includes_to: Bool }
+
+pub fn Range.has<K: Ordered>(self, key: K) -> Bool {
+  (@from < key or (@includes_from and key == @from))
+    and (key < @to or (@includes_to and key == @to))
+}
+
+Range<K: Shown> is Shown {
+  fn text(self) -> Text {
+    opening = if @includes_from { "[" } else { "(" }
+    closing = if @includes_to { "]" } else { ")" }
+    "{opening}{@from}, {@to}{closing}"
+  }
+}
+
 pub type Problem = too_few_edges | edge_is_nan(index: Int) | edge_out_of_order(index: Int)
 
 Problem is Shown {
@@ -41,6 +57,11 @@ Edges is Equal
 // Makes edges from points in ascending order. A point that's repeated counts once.
 pub fn Edges.new(points: [K], owner: Owner = :above, outer: Outer = :included) -> Edges<K>
     fails Problem {
+  claim if succeeds { result.owner == owner and result.outer == outer }
+  claim if succeeds {
+    points.all(p => result.points.has(p)) and result.points.all(p => points.has(p))
+  }
+
   for index, point in points {
     if is_nan(point) { fail :edge_is_nan(index) }
 
@@ -56,8 +77,34 @@ pub fn Edges.new(points: [K], owner: Owner = :above, outer: Outer = :included) -
 
 pub fn Edges.bin_count(self) -> Int { @cuts().size + 1 }
 
+// Returns the keys that a bin holds.
+pub fn Edges.range(self, index: Int) -> Range<K> {
+  require 0 <= index < @bin_count()
+
+  cuts = @cuts()
+  is_first = index == 0
+  is_last = index == cuts.size
+  Range {
+    from: if is_first { @lowest() } else { cuts[index - 1] },
+    to: if is_last { @highest() } else { cuts[index] },
+    includes_from: if is_first { @includes_lowest() } else { @owner == :above },
+    includes_to: if is_last { @includes_highest() } else { @owner == :below },
+  }
+}
+
 // Returns where a key belongs. A key that's none or a NaN is missing.
 pub fn Edges.place(self, key: K?) -> Place {
+  claim (result is :missing) == (key is none or (key is some(k) and k != k))
+  claim if result is :bin(index) { 0 <= index < @bin_count() }
+
+  // A key goes to the bin whose range has it, and no other bin's range does.
+  claim if key is some(k) {
+    every index in 0..@bin_count() { (result == :bin(index)) == @range(index).has(k) }
+  }
+
+  claim if key is some(k) and result is :low { k <= @points[0] }
+  claim if key is some(k) and result is :high { k >= @points[@points.size - 1] }
+
   value = key else return :missing
   if is_nan(value) { return :missing }
   if value < @lowest() or (value == @lowest() and not @includes_lowest()) { return :low }

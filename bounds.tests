@@ -41,3 +41,16 @@ test "edges that can't make bins are refused" {
   expect Edges<Int>.new([0, 81, 65]) fails :edge_out_of_order(2)
   expect Edges<F64>.new([0.0, F64.nan(), 1.0]) fails :edge_is_nan(1)
 }
+
+fn ranges(edges: Edges<Int>) -> Text {
+  List.filled_by(edges.bin_count(), index => "{edges.range(index)}").join(" ")
+}
+
+test "each bin's range shows which edges it owns" {
+  expect ranges(Edges.new([0, 18, 65], :above, :included)) == "[0, 18) [18, 65]"
+  expect ranges(Edges.new([0, 18, 65], :above, :excluded)) == "[0, 18) [18, 65)"
+  expect ranges(Edges.new([0, 18, 65], :above, :own_bin)) == "[0, 18) [18, 65) [65, 65]"
+  expect ranges(Edges.new([0, 18, 65], :below, :included)) == "[0, 18] (18, 65]"
+  expect ranges(Edges.new([0, 18, 65], :below, :excluded)) == "(0, 18] (18, 65]"
+  expect ranges(Edges.new([0, 18, 65], :below, :own_bin)) == "[0, 0] (0, 18] (18, 65]"
+}
