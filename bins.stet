@@ -1,4 +1,7 @@
 // Cuts items into ordered bins, by edges that are given or are derived from the items' keys.
+//
+// Each call takes a function that returns an item's key, or none if it has no key. It's called once
+// for each item, in order, and if it fails then so does the call.
 
 pub module
 
@@ -10,3 +13,97 @@ pub type Outer = bounds.Outer
 pub type Place = bounds.Place
 pub type Problem = bounds.Problem
 pub type Range<K> = bounds.Range<K>
+
+pub data Bin<T, K> { range: Range<K>, members: List<T> }
+
+// The bins are in ascending order, and each list keeps its items in the order that they came.
+pub data Binned<T, K: Ordered + Copy + Owned> {
+  bins: List<Bin<T, K>>,
+  low: List<T>,
+  high: List<T>,
+  missing: List<T>,
+  edges: Edges<K>,
+}
+
+// Cuts items at the given edges, which have to be in ascending order.
+pub fn by_edges<T: Copy, K: Ordered + Copy + Owned, E>(
+  items: [T],
+  key: fn(T) -> K? fails E,
+  points: [K],
+  owner: Owner = :above,
+  outer: Outer = :included,
+) -> Binned<T, K> fails Problem | E {
+  apply(items, key, Edges.new(points, owner, outer))
+}
+
+// Cuts items at exactly these edges, such as those that an earlier call returned.
+pub fn apply<T: Copy, K: Ordered + Copy + Owned, E>(
+  items: [T],
+  key: fn(T) -> K? fails E,
+  edges: Edges<K>,
+) -> Binned<T, K> fails E {
+  distribute(items, items.map(key), edges)
+}
+
+fn distribute<T: Copy, K: Ordered + Copy + Owned>(
+  items: [T],
+  keys: [K?],
+  edges: Edges<K>,
+) -> Binned<T, K> {
+  require keys.size == items.size
+
+  claim identical(result.edges, edges) and result.bins.size == edges.bin_count()
+  claim every index, bin in result.bins { identical(bin.range, edges.range(index)) }
+  claim every index, bin in result.bins {
+    identical(bin.members, items_at(:bin(index), items, keys, edges))
+  }
+
+  claim identical(result.low, items_at(:low, items, keys, edges))
+  claim identical(result.high, items_at(:high, items, keys, edges))
+  claim identical(result.missing, items_at(:missing, items, keys, edges))
+  claim result.bins.sum(bin => bin.members.size)
+      + result.low.size
+      + result.high.size
+      + result.missing.size
+    == items.size
+
+  var bins =
+    List.filled_by(edges.bin_count(), index => Bin<T, K> { range: edges.range(index), members: [] })
+  var low = List<T>(), high = List<T>(), missing = List<T>()
+  for at, item in items {
+    invariant bins.size == edges.bin_count()
+    invariant every index, bin in bins { identical(bin.range, edges.range(index)) }
+    invariant every index, bin in bins {
+      identical(bin.members, items_at(:bin(index), items[..at], keys, edges))
+    }
+
+    invariant identical(low, items_at(:low, items[..at], keys, edges))
+    invariant identical(high, items_at(:high, items[..at], keys, edges))
+    invariant identical(missing, items_at(:missing, items[..at], keys, edges))
+    invariant bins.sum(bin => bin.members.size) + low.size + high.size + missing.size == at
+
+    match edges.place(keys[at]) {
+      :bin(index) => bins[index].members.push(item)
+      :low => low.push(item)
+      :high => high.push(item)
+      :missing => missing.push(item)
+    }
+  }
+
+  Binned { bins, low, high, missing, edges }
+}
+
+// The items whose keys belong at a place, in order.
+spec fn items_at<T: Copy, K: Ordered + Copy + Owned>(
+  place: Place,
+  items: [T],
+  keys: [K?],
+  edges: Edges<K>,
+) -> [T] {
+  require items.size <= keys.size
+
+  if items.is_empty() { return [] }
+  last = items.size - 1
+  before = items_at(place, items[..last], keys, edges)
+  if edges.place(keys[last]) == place { before + [items[last]] } else { before }
+}

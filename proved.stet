@@ -1,11 +1,23 @@
 // This file is only here for its proofs. A generic function is proved for the types that it's
 // given, so these calls choose them.
-import ./bins { Edges, Outer, Owner, Place }
+import ./bins { Binned, Outer, Owner }
 
-pub fn place_int(points: [Int], owner: Owner, outer: Outer, key: Int?) -> Place {
-  Edges.new(points, owner, outer).place(key)
+pub data Row<K> { id: Int, key: K? }
+
+pub fn cut_ints(
+  rows: [Row<Int>],
+  points: [Int],
+  owner: Owner,
+  outer: Outer,
+) -> Binned<Row<Int>, Int> {
+  bins.by_edges(rows, row => row.key, points, owner, outer)
 }
 
-pub fn place_float(points: [F64], owner: Owner, outer: Outer, key: F64?) -> Place {
-  Edges.new(points, owner, outer).place(key)
+pub fn cut_floats(
+  rows: [Row<F64>],
+  points: [F64],
+  owner: Owner,
+  outer: Outer,
+) -> Binned<Row<F64>, F64> {
+  bins.by_edges(rows, row => row.key, points, owner, outer)
 }
