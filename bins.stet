@@ -1,11 +1,13 @@
 // Cuts items into ordered bins, by edges that are given or are derived from the items' keys.
 //
 // Each call takes a function that returns an item's key, or none if it has no key. It's called once
-// for each item, in order, and if it fails then so does the call.
+// for each item, in order, and if it fails then so does the call. Where a call takes a min_size, a
+// bin with fewer members is joined to its neighbor, and the edge between them is removed.
 
 pub module
 
 import ./bounds
+import ./repair
 
 pub type Edges<K: Ordered + Copy + Owned> = bounds.Edges<K>
 pub type Owner = bounds.Owner
@@ -32,8 +34,10 @@ pub fn by_edges<T: Copy, K: Ordered + Copy + Owned, E>(
   points: [K],
   owner: Owner = :above,
   outer: Outer = :included,
+  min_size: Int = 0,
 ) -> Binned<T, K> fails Problem | E {
-  apply(items, key, Edges.new(points, owner, outer))
+  edges = Edges.new(points, owner, outer)
+  repair_and_distribute(items, items.map(key), edges, min_size)
 }
 
 // Cuts items at exactly these edges, such as those that an earlier call returned.
@@ -43,6 +47,19 @@ pub fn apply<T: Copy, K: Ordered + Copy + Owned, E>(
   edges: Edges<K>,
 ) -> Binned<T, K> fails E {
   distribute(items, items.map(key), edges)
+}
+
+fn repair_and_distribute<T: Copy, K: Ordered + Copy + Owned>(
+  items: [T],
+  keys: [K?],
+  edges: Edges<K>,
+  min_size: Int,
+) -> Binned<T, K> {
+  require keys.size == items.size
+
+  claim result.bins.size == 1 or every bin in result.bins { bin.members.size >= min_size }
+
+  distribute(items, keys, repair.join_sparse_bins(edges, keys, min_size))
 }
 
 fn distribute<T: Copy, K: Ordered + Copy + Owned>(
@@ -101,6 +118,8 @@ spec fn items_at<T: Copy, K: Ordered + Copy + Owned>(
   edges: Edges<K>,
 ) -> [T] {
   require items.size <= keys.size
+
+  claim result.size == keys[..items.size].count(key => edges.place(key) == place)
 
   if items.is_empty() { return [] }
   last = items.size - 1

@@ -75,6 +75,39 @@ pub fn Edges.new(points: [K], owner: Owner = :above, outer: Outer = :included) -
   Edges { points: different, owner, outer }
 }
 
+// Makes edges from their two ends and the cuts between bins. If a cut falls on an end, that end has
+// a bin to itself.
+pub fn from_cuts<K: Ordered + Copy + Owned>(
+  lowest: K,
+  cuts: [K],
+  highest: K,
+  owner: Owner,
+  excludes_outer: Bool,
+) -> Edges<K> {
+  proved require lowest <= highest
+  proved require every cut in cuts { is_between(cut, lowest, highest, owner) }
+  proved require every i in 1..cuts.size { cuts[i - 1] < cuts[i] }
+  proved require if excludes_outer {
+    lowest < highest and every cut in cuts { lowest < cut < highest }
+  }
+
+  claim result.lowest() == lowest and result.highest() == highest and result.cuts() == cuts
+  claim result.owner == owner and (result.outer == :excluded) == excludes_outer
+
+  var points: List<K> = [lowest]
+  points.extend(if cuts.first() == lowest { cuts[1..] } else { cuts })
+  if points[points.size - 1] < highest { points.push(highest) }
+  outer: Outer = if excludes_outer {
+    :excluded
+  } else if points.size < cuts.size + 2 {
+    :own_bin
+  } else {
+    :included
+  }
+
+  Edges { points, owner, outer }
+}
+
 pub fn Edges.bin_count(self) -> Int { @cuts().size + 1 }
 
 // Returns the keys that a bin holds.
@@ -113,7 +146,7 @@ pub fn Edges.place(self, key: K?) -> Place {
 }
 
 // The edges that have a bin on both sides.
-fn Edges.cuts(self) -> [K] {
+internal fn Edges.cuts(self) -> [K] {
   match (@outer, @owner) {
     (:own_bin, :above) => @points[1..]
     (:own_bin, :below) => @points[..@points.size - 1]
@@ -121,10 +154,18 @@ fn Edges.cuts(self) -> [K] {
   }
 }
 
-fn Edges.lowest(self) -> K { @points[0] }
-fn Edges.highest(self) -> K { @points[@points.size - 1] }
+internal fn Edges.lowest(self) -> K { @points[0] }
+internal fn Edges.highest(self) -> K { @points[@points.size - 1] }
 fn Edges.includes_lowest(self) -> Bool { @owner == :above or @outer != :excluded }
 fn Edges.includes_highest(self) -> Bool { @owner == :below or @outer != :excluded }
+
+// Whether a cut would put these two keys in different bins.
+pub fn is_between<K: Ordered>(cut: K, lower: K, upper: K, owner: Owner) -> Bool {
+  match owner {
+    :above => lower < cut <= upper
+    :below => lower <= cut < upper
+  }
+}
 
 // Whether a key belongs on the upper side of an edge.
 fn is_past<K: Ordered>(key: K, edge: K, owner: Owner) -> Bool {
@@ -136,3 +177,10 @@ fn is_past<K: Ordered>(key: K, edge: K, owner: Owner) -> Bool {
 
 // This also finds a NaN inside a tuple or a record.
 fn is_nan<K: Ordered>(key: K) -> Bool { key != key }
+
+// A key is past all the cuts before its bin, and none of the others.
+pub proof fn bin_counts_cuts<K: Ordered + Copy + Owned>(edges: Edges<K>, key: K?) {
+  claim if key is some(value) and edges.place(key) is :bin(index) {
+    every i, cut in edges.cuts() { is_past(value, cut, edges.owner) == (i < index) }
+  }
+}

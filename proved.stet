@@ -9,8 +9,9 @@ pub fn cut_ints(
   points: [Int],
   owner: Owner,
   outer: Outer,
+  min_size: Int,
 ) -> Binned<Row<Int>, Int> {
-  bins.by_edges(rows, row => row.key, points, owner, outer)
+  bins.by_edges(rows, row => row.key, points, owner, outer, min_size)
 }
 
 pub fn cut_floats(
@@ -18,6 +19,7 @@ pub fn cut_floats(
   points: [F64],
   owner: Owner,
   outer: Outer,
+  min_size: Int,
 ) -> Binned<Row<F64>, F64> {
-  bins.by_edges(rows, row => row.key, points, owner, outer)
+  bins.by_edges(rows, row => row.key, points, owner, outer, min_size)
 }

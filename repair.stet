@@ -1,0 +1,182 @@
+// Joins bins that have too few members to their neighbors.
+
+import ./bounds { Edges }
+
+// Removes inner edges until each bin would hold at least min_size of the keys, or only one is left.
+pub fn join_sparse_bins<K: Ordered + Copy + Owned>(
+  edges: Edges<K>,
+  keys: [K?],
+  min_size: Int,
+) -> Edges<K> {
+  claim result.bin_count() == 1 or every index in 0..result.bin_count() {
+    keys.count(key => result.place(key) == :bin(index)) >= min_size
+  }
+
+  // No key moves into the bins or out of them.
+  claim every key: K? {
+    if edges.place(key) is :bin(_) {
+      result.place(key) is :bin(_)
+    } else {
+      result.place(key) == edges.place(key)
+    }
+  }
+
+  if min_size <= 0 { return edges }
+  sizes = bin_sizes(edges, keys)
+  breaks = group_breaks(sizes, min_size)
+  joined = join_groups(edges, breaks)
+  prove every group in 0..joined.bin_count() {
+    keys.count(key => joined.place(key) == :bin(group))
+      == sizes[breaks[group]..breaks[group + 1]].sum()
+  } by {
+    sizes_add_up(edges, keys, sizes, breaks[group], breaks[group + 1])
+    count_same(
+      keys,
+      key => joined.place(key) == :bin(group),
+      key => is_in_bins(edges, key, breaks[group], breaks[group + 1]),
+    )
+  }
+
+  joined
+}
+
+fn bin_sizes<K: Ordered + Copy + Owned>(edges: Edges<K>, keys: [K?]) -> List<Int> {
+  claim result.size == edges.bin_count()
+  claim every index, size in result { size == keys.count(key => edges.place(key) == :bin(index)) }
+
+  var sizes = List.filled(edges.bin_count(), 0)
+  for at, each_key in keys {
+    invariant sizes.size == edges.bin_count()
+    invariant every index, size in sizes {
+      size == keys[..at].count(key => edges.place(key) == :bin(index))
+    }
+
+    if edges.place(each_key) is :bin(index) { sizes[index] += 1 }
+  }
+
+  sizes
+}
+
+// Groups the bins from the lowest up, and closes each group as soon as it's large enough. Any bins
+// that are left over join the last group. Group i is the bins in result[i]..result[i + 1].
+fn group_breaks(sizes: [Int], min_size: Int) -> List<Int> {
+  proved require sizes.size >= 1 and every size in sizes { size >= 0 }
+
+  claim are_breaks(result, sizes.size)
+  claim result.size == 2
+    or every i in 1..result.size { sizes[result[i - 1]..result[i]].sum() >= min_size }
+
+  var breaks: List<Int> = [0], total = 0
+  for index, size in sizes {
+    invariant breaks.size >= 1 and breaks[0] == 0 and every each in breaks { 0 <= each <= index }
+    invariant every i in 1..breaks.size { breaks[i - 1] < breaks[i] }
+    invariant every i in 1..breaks.size { sizes[breaks[i - 1]..breaks[i]].sum() >= min_size }
+    invariant total == sizes[breaks[breaks.size - 1]..index].sum()
+
+    total += size
+    if total >= min_size {
+      breaks.push(index + 1)
+      total = 0
+    }
+  }
+
+  if breaks.size == 1 { breaks.push(sizes.size) } else { breaks[breaks.size - 1] = sizes.size }
+  breaks
+}
+
+// Returns the edges that have one bin for each group.
+fn join_groups<K: Ordered + Copy + Owned>(edges: Edges<K>, breaks: [Int]) -> Edges<K> {
+  proved require are_breaks(breaks, edges.bin_count())
+
+  claim result.bin_count() == breaks.size - 1
+  claim every key: K? {
+    if edges.place(key) is :bin(_) {
+      result.place(key) is :bin(_)
+    } else {
+      result.place(key) == edges.place(key)
+    }
+  }
+
+  claim every key: K? {
+    every group in 0..result.bin_count() {
+      (result.place(key) == :bin(group)) == is_in_bins(edges, key, breaks[group], breaks[group + 1])
+    }
+  }
+
+  cuts = List.filled_by(breaks.size - 2, i => edges.cuts()[breaks[i + 1] - 1])
+  prove every i, cut in cuts { cut == edges.cuts()[breaks[i + 1] - 1] }
+  prove every cut in edges.cuts() {
+    bounds.is_between(cut, edges.lowest(), edges.highest(), edges.owner)
+  }
+
+  prove every cut in cuts {
+    bounds.is_between(cut, edges.lowest(), edges.highest(), edges.owner)
+  }
+
+  joined =
+    bounds.from_cuts(edges.lowest(), cuts, edges.highest(), edges.owner, edges.outer == :excluded)
+  prove every key: K? {
+    if joined.place(key) is :bin(group) { is_in_bins(edges, key, breaks[group], breaks[group + 1]) }
+  } by {
+    stays_in_group(edges, joined, breaks, key)
+  }
+
+  prove every i in 0..breaks.size {
+    every j in 0..i { breaks[j] < breaks[i] }
+  }
+
+  joined
+}
+
+spec fn are_breaks(breaks: [Int], bin_count: Int) -> Bool {
+  breaks.size >= 2
+    and breaks[0] == 0
+    and breaks[breaks.size - 1] == bin_count
+    and (every each in breaks { 0 <= each <= bin_count })
+    and every i in 1..breaks.size { breaks[i - 1] < breaks[i] }
+}
+
+spec fn is_in_bins<K: Ordered + Copy + Owned>(
+  edges: Edges<K>,
+  key: K?,
+  start: Int,
+  end: Int,
+) -> Bool {
+  edges.place(key) is :bin(index) and start <= index < end
+}
+
+proof fn sizes_add_up<K: Ordered + Copy + Owned>(
+  edges: Edges<K>,
+  keys: [K?],
+  sizes: [Int],
+  start: Int,
+  end: Int,
+) {
+  require 0 <= start <= end <= sizes.size
+  require every index, size in sizes { size == keys.count(key => edges.place(key) == :bin(index)) }
+  decreases end - start
+
+  claim sizes[start..end].sum() == keys.count(key => is_in_bins(edges, key, start, end))
+
+  if start < end { sizes_add_up(edges, keys, sizes, start, end - 1) }
+}
+
+proof fn stays_in_group<K: Ordered + Copy + Owned>(
+  edges: Edges<K>,
+  joined: Edges<K>,
+  breaks: [Int],
+  key: K?,
+) {
+  require are_breaks(breaks, edges.bin_count()), joined.bin_count() == breaks.size - 1
+  require joined.owner == edges.owner
+  require every i, cut in joined.cuts() {
+    0 < breaks[i + 1] < edges.bin_count() and cut == edges.cuts()[breaks[i + 1] - 1]
+  }
+
+  claim if joined.place(key) is :bin(group) and edges.place(key) is :bin(index) {
+    breaks[group] <= index < breaks[group + 1]
+  }
+
+  bounds.bin_counts_cuts(edges, key)
+  bounds.bin_counts_cuts(joined, key)
+}
