@@ -7,6 +7,7 @@
 pub module
 
 import ./bounds
+import ./equal_count
 import ./repair
 
 pub type Edges<K: Ordered + Copy + Owned> = bounds.Edges<K>
@@ -38,6 +39,21 @@ pub fn by_edges<T: Copy, K: Ordered + Copy + Owned, E>(
 ) -> Binned<T, K> fails Problem | E {
   edges = Edges.new(points, owner, outer)
   repair_and_distribute(items, items.map(key), edges, min_size)
+}
+
+// Cuts items into bins that hold about as many each. Equal keys stay together, so there may be
+// fewer than count bins, but none is empty. Each edge is one of the keys.
+pub fn by_count<T: Copy, K: Ordered + Copy + Owned, E>(
+  items: [T],
+  key: fn(T) -> K? fails E,
+  count: Int,
+  owner: Owner = :above,
+  min_size: Int = 0,
+) -> Binned<T, K> fails Problem | E {
+  if count < 1 { fail Problem.count_not_positive(count) }
+  keys = items.map(key)
+  edges = equal_count.derive(keys, count, owner) else fail Problem.no_keys
+  repair_and_distribute(items, keys, edges, min_size)
 }
 
 // Cuts items at exactly these edges, such as those that an earlier call returned.

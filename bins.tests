@@ -84,3 +84,45 @@ test "an outer edge loses its own bin if that's underfilled" {
   expect summary(by_edges([6, 9], n => n, [0, 5, 9], :above, :own_bin, 1))
     == "[0, 9) [6]; [9, 9] [9]"
 }
+
+test "equal counts" {
+  numbers = [8, 1, 7, 2, 6, 3, 5, 4]
+  expect summary(by_count(numbers, n => n, 4))
+    == "[1, 3) [1, 2]; [3, 5) [3, 4]; [5, 7) [6, 5]; [7, 8] [8, 7]"
+  expect summary(by_count(numbers, n => n, 2, :below)) == "[1, 4] [1, 2, 3, 4]; (4, 8] [8, 7, 6, 5]"
+}
+
+test "equal counts cut beside a run of equal keys, at either end" {
+  expect summary(by_count([0, 0, 0, 0, 0, 0, 0, 1, 2], n => n, 4))
+    == "[0, 1) [0, 0, 0, 0, 0, 0, 0]; [1, 2] [1, 2]"
+  binned = by_count([1, 2, 5, 5, 5, 5, 5, 5, 5], n => n, 4)
+  expect summary(binned) == "[1, 5) [1, 2]; [5, 5] [5, 5, 5, 5, 5, 5, 5]"
+  expect binned.edges.points == [1, 5]
+}
+
+test "identical keys make one bin with one edge" {
+  binned = by_count([7, 7, 7], n => n, 4, each(Owner.all))
+  expect summary(binned) == "[7, 7] [7, 7, 7]" and binned.edges.points == [7]
+}
+
+test "with enough bins, each different key has its own" {
+  expect summary(by_count([3, 1, 2], n => n, each(3, Int.max_value())))
+    == "[1, 2) [1]; [2, 3) [2]; [3, 3] [3]"
+}
+
+test "equal counts leave out NaN, and count an infinity as a key" {
+  binned = by_count([2.0, F64.nan(), 1.0, F64.infinity(), 3.0], x => x, 2)
+  expect binned.edges.points == [1.0, 3.0, F64.infinity()]
+  expect binned.missing.size == 1 and binned.high.is_empty()
+}
+
+test "equal counts are repaired" {
+  expect by_count([0, 0, 0, 1, 2, 2, 2], n => n, 7, min_size: 2).edges.points == [0, 1, 2]
+  expect by_count([0, 0, 0, 1, 2, 2, 2], n => n, 7, min_size: 2).bins.size == 2
+}
+
+test "equal counts need a key and a positive count" {
+  expect by_count(List<Int>(), n => n, 4) fails Problem.no_keys
+  expect by_count([F64.nan()], x => x, 4) fails Problem.no_keys
+  expect by_count([1, 2], n => n, 0) fails Problem.count_not_positive(0)
+}

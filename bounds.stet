@@ -31,7 +31,12 @@ Range<K: Shown> is Shown {
   }
 }
 
-pub type Problem = too_few_edges | edge_is_nan(index: Int) | edge_out_of_order(index: Int)
+pub type Problem =
+  | too_few_edges
+  | edge_is_nan(index: Int)
+  | edge_out_of_order(index: Int)
+  | count_not_positive(count: Int)
+  | no_keys
 
 Problem is Shown {
   fn text(self) -> Text {
@@ -39,6 +44,8 @@ Problem is Shown {
       :too_few_edges => "there are too few different edges to make a bin"
       :edge_is_nan(index) => "the edge at index {index} isn't a number"
       :edge_out_of_order(index) => "the edge at index {index} is less than the one before it"
+      :count_not_positive(count) => "the number of bins must be at least 1, not {count}"
+      :no_keys => "there are no keys to derive edges from"
     }
   }
 }
@@ -73,6 +80,32 @@ pub fn Edges.new(points: [K], owner: Owner = :above, outer: Outer = :included) -
   different.dedup()
   if different.size < if outer == :own_bin { 1 } else { 2 } { fail :too_few_edges }
   Edges { points: different, owner, outer }
+}
+
+// Makes edges whose bins hold every key from lowest to highest. It leaves out any proposed cut that
+// would make a bin in which no key could land, as a repeated one would.
+pub fn spanning<K: Ordered + Copy + Owned>(
+  lowest: K,
+  proposed: [K],
+  highest: K,
+  owner: Owner,
+) -> Edges<K> {
+  proved require lowest <= highest
+
+  claim result.bin_count() <= proposed.size + 1
+  claim every key: K { (result.place(key) is :bin(_)) == (lowest <= key <= highest) }
+
+  var cuts = List<K>()
+  for at, cut in proposed {
+    invariant cuts.size <= at
+    invariant every kept in cuts { is_between(kept, lowest, highest, owner) }
+    invariant every i in 1..cuts.size { cuts[i - 1] < cuts[i] }
+
+    is_new = cuts.is_empty() or cuts[cuts.size - 1] < cut
+    if is_new and is_between(cut, lowest, highest, owner) { cuts.push(cut) }
+  }
+
+  from_cuts(lowest, cuts, highest, owner, excludes_outer: false)
 }
 
 // Makes edges from their two ends and the cuts between bins. If a cut falls on an end, that end has
@@ -176,7 +209,7 @@ fn is_past<K: Ordered>(key: K, edge: K, owner: Owner) -> Bool {
 }
 
 // This also finds a NaN inside a tuple or a record.
-fn is_nan<K: Ordered>(key: K) -> Bool { key != key }
+pub fn is_nan<K: Ordered>(key: K) -> Bool { key != key }
 
 // A key is past all the cuts before its bin, and none of the others.
 pub proof fn bin_counts_cuts<K: Ordered + Copy + Owned>(edges: Edges<K>, key: K?) {

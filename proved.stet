@@ -23,3 +23,21 @@ pub fn cut_floats(
 ) -> Binned<Row<F64>, F64> {
   bins.by_edges(rows, row => row.key, points, owner, outer, min_size)
 }
+
+pub fn count_ints(
+  rows: [Row<Int>],
+  count: Int,
+  owner: Owner,
+  min_size: Int,
+) -> Binned<Row<Int>, Int> {
+  bins.by_count(rows, row => row.key, count, owner, min_size)
+}
+
+pub fn count_floats(
+  rows: [Row<F64>],
+  count: Int,
+  owner: Owner,
+  min_size: Int,
+) -> Binned<Row<F64>, F64> {
+  bins.by_count(rows, row => row.key, count, owner, min_size)
+}
