@@ -8,6 +8,7 @@ pub module
 
 import ./bounds
 import ./equal_count
+import ./equal_width { Measure }
 import ./repair
 
 pub type Edges<K: Ordered + Copy + Owned> = bounds.Edges<K>
@@ -39,6 +40,21 @@ pub fn by_edges<T: Copy, K: Ordered + Copy + Owned, E>(
 ) -> Binned<T, K> fails Problem | E {
   edges = Edges.new(points, owner, outer)
   repair_and_distribute(items, items.map(key), edges, min_size)
+}
+
+// Cuts items into bins of equal width, from the smallest key to the largest. There are fewer than
+// count bins if the key's type has too few values in that range.
+pub fn by_width<T: Copy, K: Measure + Ordered + Copy + Owned, E>(
+  items: [T],
+  key: fn(T) -> K? fails E,
+  count: Int,
+  owner: Owner = :above,
+  min_size: Int = 0,
+) -> Binned<T, K> fails Problem | E {
+  if count < 1 { fail Problem.count_not_positive(count) }
+  keys = items.map(key)
+  edges = equal_width.derive(keys, count, owner) else fail Problem.no_keys
+  repair_and_distribute(items, keys, edges, min_size)
 }
 
 // Cuts items into bins that hold about as many each. Equal keys stay together, so there may be

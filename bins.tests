@@ -126,3 +126,47 @@ test "equal counts need a key and a positive count" {
   expect by_count([F64.nan()], x => x, 4) fails Problem.no_keys
   expect by_count([1, 2], n => n, 0) fails Problem.count_not_positive(0)
 }
+
+test "equal widths" {
+  expect summary(by_width([30, 0, 10, 4], n => n, 3))
+    == "[0, 10) [0, 4]; [10, 20) [10]; [20, 30] [30]"
+  expect summary(by_width([30, 0, 10, 4], n => n, 3, :below))
+    == "[0, 10] [0, 10, 4]; (10, 20] []; (20, 30] [30]"
+}
+
+test "a whole edge is rounded so that keys land where the exact one would put them" {
+  expect summary(by_width([1, 5, 6, 10], n => n, 2)) == "[1, 6) [1, 5]; [6, 10] [6, 10]"
+  expect summary(by_width([1, 5, 6, 10], n => n, 2, :below)) == "[1, 5] [1, 5]; (5, 10] [6, 10]"
+}
+
+test "a narrow range has no more bins than values" {
+  expect summary(by_width([1, 3], n => n, each(3, 4, Int.max_value())))
+    == "[1, 2) [1]; [2, 3) []; [3, 3] [3]"
+  expect summary(by_width([7, 7], n => n, 5, each(Owner.all))) == "[7, 7] [7, 7]"
+}
+
+test "equal widths span every Int" {
+  (least, most) = (Int.min_value(), Int.max_value())
+  expect by_width([least, most], n => n, 4).edges.points == [least, -(1 << 62), 0, 1 << 62, most]
+}
+
+type Usd = Decimal(2)
+
+test "prices and times have equal widths too" {
+  prices: List<Usd> = [1.00, 2.00]
+  expect "{by_width(prices, price => price, 3).edges.points}" == "[1.00, 1.34, 1.67, 2.00]"
+  expect by_width([100ms, 1s], time => time, 3).edges.points == [100ms, 400ms, 700ms, 1s]
+  start = Moment.from_seconds(1_800_000_000)
+  expect by_width([start, start + 2h], time => time, 2).edges.points
+    == [start, start + 1h, start + 2h]
+}
+
+test "equal widths are repaired" {
+  expect summary(by_width([0, 1, 100], n => n, 10, min_size: 1))
+    == "[0, 10) [0, 1]; [10, 100] [100]"
+}
+
+test "equal widths need a key and a positive count" {
+  expect by_width(people()[1..2], person => person.age, 4) fails Problem.no_keys
+  expect by_width([1, 2], n => n, -1) fails Problem.count_not_positive(-1)
+}

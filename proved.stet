@@ -41,3 +41,12 @@ pub fn count_floats(
 ) -> Binned<Row<F64>, F64> {
   bins.by_count(rows, row => row.key, count, owner, min_size)
 }
+
+pub fn width_ints(
+  rows: [Row<Int>],
+  count: Int,
+  owner: Owner,
+  min_size: Int,
+) -> Binned<Row<Int>, Int> {
+  bins.by_width(rows, row => row.key, count, owner, min_size)
+}

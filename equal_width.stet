@@ -1,0 +1,90 @@
+// Derives edges that are evenly spaced from the smallest key to the largest.
+
+import ./bounds { Edges, Owner }
+
+// A type of key that has distances between its values.
+pub trait Measure {
+  // Whether a range that ends at this value has a width.
+  is_measurable(self) -> Bool { true }
+
+  // The cuts that divide self..=highest into count equal parts, in order. They may repeat.
+  even_cuts(self, highest: Self, count: Int, owner: Owner) -> List<Self>
+    require count >= 1
+    claim result.size < count
+
+  else "Equal widths need an Int, an F64, a Decimal, a Duration or a Moment, so convert the key."
+}
+
+// Returns none if no key is measurable.
+pub fn derive<K: Measure + Ordered + Copy + Owned>(
+  keys: [K?],
+  count: Int,
+  owner: Owner,
+) -> Edges<K>? {
+  require count >= 1
+
+  claim (result is none) == keys.all(key => not (key is some(value) and value.is_measurable()))
+  claim if result is some(edges) { edges.bin_count() <= count }
+  claim if result is some(edges) {
+    every key in keys {
+      if key is some(value) and value.is_measurable() { edges.place(key) is :bin(_) }
+    }
+  }
+
+  measurable =
+    keys.filter_map(key => if key is some(value) and value.is_measurable() { value } else { none })
+  lowest = try measurable.min()
+  highest = try measurable.max()
+  bounds.spanning(lowest, lowest.even_cuts(highest, count, owner), highest, owner)
+}
+
+pub Int is Measure {
+  fn even_cuts(self, highest: Int, count: Int, owner: Owner) -> List<Int> {
+    whole_cuts(self, highest, count, owner)
+  }
+}
+
+every Decimal is Measure {
+  fn even_cuts(self, highest: Self, count: Int, owner: Owner) -> List<Self> {
+    whole_cuts(@units, highest.units, count, owner).map(cut => Self.units(cut))
+  }
+}
+
+pub Duration is Measure {
+  fn even_cuts(self, highest: Duration, count: Int, owner: Owner) -> List<Duration> {
+    whole_cuts(@micros(), highest.micros(), count, owner).map(cut => cut * 1us)
+  }
+}
+
+pub Moment is Measure {
+  fn even_cuts(self, highest: Moment, count: Int, owner: Owner) -> List<Moment> {
+    whole_cuts(0, (highest - self).micros(), count, owner).map(cut => self + cut * 1us)
+  }
+}
+
+fn whole_cuts(lowest: Int, highest: Int, count: Int, owner: Owner) -> List<Int> {
+  require lowest <= highest, count >= 1
+
+  claim result.size < count
+
+  // Once each number has a bin to itself, more parts would only repeat the same cuts.
+  parts = Int(min(i128(count), i128(highest) - lowest + 1))
+  List.filled_by(parts - 1, i => whole_cut(lowest, highest, i + 1, parts, owner))
+}
+
+// Returns the cut that's part / parts of the way from lowest to highest. It's rounded toward the
+// side that owns it, so that every key lands where the exact fraction would put it.
+fn whole_cut(lowest: Int, highest: Int, part: Int, parts: Int, owner: Owner) -> Int {
+  require lowest <= highest, 0 < part < parts
+
+  claim every key: Int {
+    match owner {
+      :above => (key >= result) == ((key - lowest) * parts >= (highest - lowest) * part)
+      :below => (key > result) == ((key - lowest) * parts > (highest - lowest) * part)
+    }
+  }
+
+  scaled = (i128(highest) - lowest) * part
+  rounds_up = owner == :above and scaled % parts != 0
+  Int(lowest + scaled / parts + if rounds_up { 1 } else { 0 })
+}
