@@ -43,7 +43,7 @@ pub fn by_edges<T: Copy, K: Ordered + Copy + Owned, E>(
 }
 
 // Cuts items into bins of equal width, from the smallest key to the largest. There are fewer than
-// count bins if the key's type has too few values in that range.
+// count bins if the key's type has too few values in that range. An infinite key is low or high.
 pub fn by_width<T: Copy, K: Measure + Ordered + Copy + Owned, E>(
   items: [T],
   key: fn(T) -> K? fails E,

@@ -62,6 +62,15 @@ pub Moment is Measure {
   }
 }
 
+pub F64 is Measure {
+  fn is_measurable(self) -> Bool { @is_finite() }
+
+  fn even_cuts(self, highest: F64, count: Int, _owner: Owner) -> List<F64> {
+    if self == highest { return [] }
+    List.filled_by(count - 1, i => float_cut(self, highest, F64(i + 1), F64(count)))
+  }
+}
+
 fn whole_cuts(lowest: Int, highest: Int, count: Int, owner: Owner) -> List<Int> {
   require lowest <= highest, count >= 1
 
@@ -87,4 +96,27 @@ fn whole_cut(lowest: Int, highest: Int, part: Int, parts: Int, owner: Owner) -> 
   scaled = (i128(highest) - lowest) * part
   rounds_up = owner == :above and scaled % parts != 0
   Int(lowest + scaled / parts + if rounds_up { 1 } else { 0 })
+}
+
+// Returns the cut that's part / parts of the way from lowest to highest.
+fn float_cut(lowest: F64, highest: F64, part: F64, parts: F64) -> F64 {
+  span = highest - lowest
+  cut = if (span * parts).is_finite() {
+    lowest + span * part / parts
+  } else {
+    lowest / parts * (parts - part) + highest / parts * part
+  }
+
+  rounding_error = 4.0 * F64.epsilon() * max(lowest.abs(), highest.abs())
+  shortest_near(cut, min(rounding_error, span / parts / 1000.0))
+}
+
+// Prefers a short decimal, so that a key of 0.3 is on its edge, and not under 0.30000000000000004.
+fn shortest_near(number: F64, tolerance: F64) -> F64 {
+  for places in 0..=12 {
+    rounded = number.round_to(places) + 0.0  // Adding zero turns -0 into 0.
+    if (rounded - number).abs() <= tolerance { return rounded }
+  }
+
+  number
 }

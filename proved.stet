@@ -50,3 +50,12 @@ pub fn width_ints(
 ) -> Binned<Row<Int>, Int> {
   bins.by_width(rows, row => row.key, count, owner, min_size)
 }
+
+pub fn width_floats(
+  rows: [Row<F64>],
+  count: Int,
+  owner: Owner,
+  min_size: Int,
+) -> Binned<Row<F64>, F64> {
+  bins.by_width(rows, row => row.key, count, owner, min_size)
+}
