@@ -1,5 +1,7 @@
 // The edges of a row of bins, and the rules that say where a key belongs among them.
 
+import json { Json }
+
 // Which of the two bins that meet at an edge holds a key that's exactly on it.
 pub type Owner =
   | above  // [0, 18), [18, 65)
@@ -50,6 +52,7 @@ Problem is Shown {
   }
 }
 
+// Where the bins meet and end, and who owns each edge. It's all that's needed to bin later data.
 pub type Edges<K: Ordered + Copy + Owned> {
   pub readonly points: List<K>,
   pub readonly owner: Owner,
@@ -60,6 +63,9 @@ pub type Edges<K: Ordered + Copy + Owned> {
   claim every i in 1..@points.size { @points[i - 1] < @points[i] }, "must strictly increase"
 
 Edges is Equal
+
+// Edges that are read back are tested against the claims above.
+pub Edges<K: Json + Ordered + Copy + Owned> is Json
 
 // Makes edges from points in ascending order. A point that's repeated counts once.
 pub fn Edges.new(points: [K], owner: Owner = :above, outer: Outer = :included) -> Edges<K>

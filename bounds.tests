@@ -1,3 +1,5 @@
+import json
+
 fn places(edges: Edges<Int>, keys: [Int]) -> List<Place> { keys.map(key => edges.place(key)) }
 
 test "an edge belongs to the bin above it, and the last bin includes its end" {
@@ -53,4 +55,22 @@ test "each bin's range shows which edges it owns" {
   expect ranges(Edges.new([0, 18, 65], :below, :included)) == "[0, 18] (18, 65]"
   expect ranges(Edges.new([0, 18, 65], :below, :excluded)) == "(0, 18] (18, 65]"
   expect ranges(Edges.new([0, 18, 65], :below, :own_bin)) == "[0, 0] (0, 18] (18, 65]"
+}
+
+test "edges are saved with their boundary rules" {
+  edges = Edges<Int>.new([0, 18, 65], :below, :own_bin)
+  saved = `{"points":[0,18,65],"owner":"below","outer":"own_bin"}`
+  expect json.encode(edges) == saved and json.decode<Edges<Int>>(saved) == edges
+}
+
+test "float edges read back exactly" (points: List<F64>, owner: Owner) {
+  ends: List<F64> = [-F64.infinity(), 1.0 / 3.0, F64.infinity()]
+  edges = Edges<F64>.new((points.filter(x => not x.is_nan()) + ends).sorted(), owner)
+  expect json.decode<Edges<F64>>(json.encode(edges)) == edges
+}
+
+test "saved edges that break a rule are refused" {
+  points = each("[]", "[1]", "[1,1]", "[2,1]", `[1,"NaN"]`)
+  saved = `{"points":` + points + `,"owner":"above","outer":"included"}`
+  expect json.decode<Edges<F64>>(saved) fails json.Error { .. }
 }
