@@ -90,6 +90,14 @@ fn repair_and_distribute<T: Copy, K: Ordered + Copy + Owned>(
   require keys.size == items.size
 
   claim result.bins.size == 1 or every bin in result.bins { bin.members.size >= min_size }
+  claim result.bins.size <= edges.bin_count()
+  claim every key in keys {
+    if edges.place(key) is :bin(_) {
+      result.edges.place(key) is :bin(_)
+    } else {
+      result.edges.place(key) == edges.place(key)
+    }
+  }
 
   distribute(items, keys, repair.join_sparse_bins(edges, keys, min_size))
 }
@@ -143,7 +151,7 @@ fn distribute<T: Copy, K: Ordered + Copy + Owned>(
 }
 
 // The items whose keys belong at a place, in order.
-spec fn items_at<T: Copy, K: Ordered + Copy + Owned>(
+internal spec fn items_at<T: Copy, K: Ordered + Copy + Owned>(
   place: Place,
   items: [T],
   keys: [K?],

@@ -1,61 +1,144 @@
-// This file is only here for its proofs. A generic function is proved for the types that it's
-// given, so these calls choose them.
-import ./bins { Binned, Outer, Owner }
+// The package's promises, stated from a caller's side. This file is only here for its proofs. A
+// generic function is proved for the types that it's given, so each call is made with Int and F64
+// keys.
+import ./bins { Binned, Edges, Outer, Owner, Place }
+import ./equal_width { Measure }
 
 pub data Row<K> { id: Int, key: K? }
 
-pub fn cut_ints(
-  rows: [Row<Int>],
-  points: [Int],
+// Each place has exactly the rows whose keys belong there, in order, and there are no other places.
+// So no row is lost or repeated, and rows with equal keys are together.
+pub spec fn is_partition<K: Ordered + Copy + Owned>(
+  binned: Binned<Row<K>, K>,
+  rows: [Row<K>],
+) -> Bool {
+  identical(binned.missing, rows_at(:missing, rows, binned.edges))
+    and identical(binned.low, rows_at(:low, rows, binned.edges))
+    and identical(binned.high, rows_at(:high, rows, binned.edges))
+    and binned.bins.size == binned.edges.bin_count()
+    and (every index, bin in binned.bins {
+      identical(bin.members, rows_at(:bin(index), rows, binned.edges))
+    })
+    and binned.bins.sum(bin => bin.members.size)
+        + binned.low.size
+        + binned.high.size
+        + binned.missing.size
+      == rows.size
+}
+
+// A bin's members are the rows that its range has. This doesn't ask the edges where a key belongs.
+pub spec fn matches_ranges<K: Ordered + Copy + Owned>(
+  binned: Binned<Row<K>, K>,
+  rows: [Row<K>],
+) -> Bool {
+  every bin in binned.bins {
+    identical(bin.members, rows.filter(row => row.key is some(key) and bin.range.has(key)))
+  }
+}
+
+pub spec fn is_filled<K: Ordered + Copy + Owned>(binned: Binned<Row<K>, K>, min_size: Int) -> Bool {
+  binned.bins.size == 1 or every bin in binned.bins { bin.members.size >= min_size }
+}
+
+spec fn rows_at<K: Ordered + Copy + Owned>(
+  place: Place,
+  rows: [Row<K>],
+  edges: Edges<K>,
+) -> [Row<K>] {
+  rows.filter(row => edges.place(row.key) == place)
+}
+
+fn apply<K: Ordered + Copy + Owned>(rows: [Row<K>], edges: Edges<K>) -> Binned<Row<K>, K> {
+  claim is_partition(result, rows) and matches_ranges(result, rows)
+  claim identical(result.edges, edges)
+
+  binned = bins.apply(rows, row => row.key, edges)
+  prove every place: Place {
+    identical(
+      bins.items_at(place, rows, rows.map(row => row.key), edges),
+      rows_at(place, rows, edges),
+    )
+  } by {
+    items_are_rows(place, rows, rows.map(row => row.key), edges)
+  }
+
+  binned
+}
+
+fn by_edges<K: Ordered + Copy + Owned>(
+  rows: [Row<K>],
+  points: [K],
   owner: Owner,
   outer: Outer,
   min_size: Int,
-) -> Binned<Row<Int>, Int> {
+) -> Binned<Row<K>, K> {
+  claim if succeeds {
+    identical(result, apply(rows, result.edges)) and is_filled(result, min_size)
+  }
+
   bins.by_edges(rows, row => row.key, points, owner, outer, min_size)
 }
 
-pub fn cut_floats(
-  rows: [Row<F64>],
-  points: [F64],
-  owner: Owner,
-  outer: Outer,
-  min_size: Int,
-) -> Binned<Row<F64>, F64> {
-  bins.by_edges(rows, row => row.key, points, owner, outer, min_size)
-}
-
-pub fn count_ints(
-  rows: [Row<Int>],
+fn by_count<K: Ordered + Copy + Owned>(
+  rows: [Row<K>],
   count: Int,
   owner: Owner,
   min_size: Int,
-) -> Binned<Row<Int>, Int> {
+) -> Binned<Row<K>, K> {
+  claim fails == (count < 1 or not rows.any(row => row.key is some(key) and key == key))
+  claim if succeeds {
+    identical(result, apply(rows, result.edges)) and is_filled(result, min_size)
+  }
+
+  claim if succeeds {
+    result.bins.size <= count and result.low.is_empty() and result.high.is_empty()
+  }
+
   bins.by_count(rows, row => row.key, count, owner, min_size)
 }
 
-pub fn count_floats(
-  rows: [Row<F64>],
+fn by_width<K: Measure + Ordered + Copy + Owned>(
+  rows: [Row<K>],
   count: Int,
   owner: Owner,
   min_size: Int,
-) -> Binned<Row<F64>, F64> {
-  bins.by_count(rows, row => row.key, count, owner, min_size)
-}
+) -> Binned<Row<K>, K> {
+  claim fails == (count < 1 or not rows.any(row => row.key is some(key) and key.is_measurable()))
+  claim if succeeds {
+    identical(result, apply(rows, result.edges)) and is_filled(result, min_size)
+  }
 
-pub fn width_ints(
-  rows: [Row<Int>],
-  count: Int,
-  owner: Owner,
-  min_size: Int,
-) -> Binned<Row<Int>, Int> {
+  claim if succeeds { result.bins.size <= count }
+  claim if succeeds {
+    every row in result.low + result.high { row.key is some(key) and not key.is_measurable() }
+  }
+
   bins.by_width(rows, row => row.key, count, owner, min_size)
 }
 
-pub fn width_floats(
-  rows: [Row<F64>],
-  count: Int,
-  owner: Owner,
-  min_size: Int,
-) -> Binned<Row<F64>, F64> {
-  bins.by_width(rows, row => row.key, count, owner, min_size)
+pub fn choose_ints(rows: [Row<Int>], edges: Edges<Int>, count: Int, min_size: Int) {
+  _ = apply(rows, edges)
+  _ = by_edges(rows, edges.points, edges.owner, edges.outer, min_size)
+  _ = by_count(rows, count, edges.owner, min_size)
+  _ = by_width(rows, count, edges.owner, min_size)
+}
+
+pub fn choose_floats(rows: [Row<F64>], edges: Edges<F64>, count: Int, min_size: Int) {
+  _ = apply(rows, edges)
+  _ = by_edges(rows, edges.points, edges.owner, edges.outer, min_size)
+  _ = by_count(rows, count, edges.owner, min_size)
+  _ = by_width(rows, count, edges.owner, min_size)
+}
+
+proof fn items_are_rows<K: Ordered + Copy + Owned>(
+  place: Place,
+  rows: [Row<K>],
+  keys: [K?],
+  edges: Edges<K>,
+) {
+  require rows.size <= keys.size, every at, row in rows { identical(keys[at], row.key) }
+
+  claim identical(bins.items_at(place, rows, keys, edges), rows_at(place, rows, edges))
+
+  if not rows.is_empty() { items_are_rows(place, rows[..rows.size - 1], keys, edges) }
 }

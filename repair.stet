@@ -12,6 +12,8 @@ pub fn join_sparse_bins<K: Ordered + Copy + Owned>(
     keys.count(key => result.place(key) == :bin(index)) >= min_size
   }
 
+  claim result.bin_count() <= edges.bin_count()
+
   // No key moves into the bins or out of them.
   claim every key: K? {
     if edges.place(key) is :bin(_) {
@@ -62,13 +64,15 @@ fn bin_sizes<K: Ordered + Copy + Owned>(edges: Edges<K>, keys: [K?]) -> List<Int
 fn group_breaks(sizes: [Int], min_size: Int) -> List<Int> {
   proved require sizes.size >= 1 and every size in sizes { size >= 0 }
 
-  claim are_breaks(result, sizes.size)
+  claim are_breaks(result, sizes.size) and result.size <= sizes.size + 1
   claim result.size == 2
     or every i in 1..result.size { sizes[result[i - 1]..result[i]].sum() >= min_size }
 
   var breaks: List<Int> = [0], total = 0
   for index, size in sizes {
-    invariant breaks.size >= 1 and breaks[0] == 0 and every each in breaks { 0 <= each <= index }
+    invariant 1 <= breaks.size <= index + 1
+      and breaks[0] == 0
+      and every each in breaks { 0 <= each <= index }
     invariant every i in 1..breaks.size { breaks[i - 1] < breaks[i] }
     invariant every i in 1..breaks.size { sizes[breaks[i - 1]..breaks[i]].sum() >= min_size }
     invariant total == sizes[breaks[breaks.size - 1]..index].sum()
