@@ -1,0 +1,169 @@
+// Compares the package with slow, plain versions of its recipes. The proofs say that items land
+// where the edges put them, and these say that the edges are the right ones.
+import ../bins { Binned, Outer, Owner }
+
+// There are few keys, so that many are equal.
+type Small = Int where -6 <= it <= 6
+type Count = Int where 1 <= it <= 20
+type MinSize = Int where -1 <= it <= 5
+
+fn members(binned: Binned<Int, Int>) -> List<List<Int>> { binned.bins.map(bin => bin.members) }
+
+fn ints(keys: [Small]) -> List<Int> { keys.map(key => Int(key)) }
+
+// For each share, tries every key as the start of a bin, and keeps the one that comes nearest.
+fn plain_equal_counts(keys: [Int], count: Int) -> List<List<Int>> {
+  candidates = keys.sorted().filter(key => keys.any(other => other < key))
+  var starts = Set<Int>()
+  for share in 1..count {
+    nearest =
+      candidates.min_by(start => (keys.count(key => key < start) * count - share * keys.size).abs())
+    if nearest is some(start) { starts.add(start) }
+  }
+
+  List.filled_by(
+    starts.size + 1,
+    index => keys.filter(key => starts.count(start => start <= key) == index),
+  )
+}
+
+test "equal counts match a plain version" (
+  first: Small,
+  rest: List<Small>,
+  count: Count,
+  owner: Owner,
+) {
+  keys = ints(rest + [first])
+  binned = bins.by_count(keys, key => key, count, owner)
+  expect members(binned) == plain_equal_counts(keys, count)
+  expect binned.bins.all(bin => not bin.members.is_empty())
+  expect binned.edges.owner == owner and binned.edges.points.all(point => keys.has(point))
+}
+
+test "different keys are shared out to within one" (size: Count, count: Count, owner: Owner) {
+  keys = List.filled_by(size, i => i * i)
+  sizes = bins.by_count(keys, key => key, count, owner).bins.map(bin => bin.members.size)
+  expect sizes.size == min(size, count)
+  expect sizes.all(a => sizes.all(b => a <= b + 1))
+}
+
+// Which of count equal parts of lowest..=highest a key is in, by exact arithmetic.
+fn plain_part(key: Int, lowest: Int, highest: Int, count: Int, owner: Owner) -> Int {
+  var part = 0
+  for edge in 1..count {
+    (scaled_key, scaled_edge) = ((i128(key) - lowest) * count, (i128(highest) - lowest) * edge)
+    if scaled_key > scaled_edge or (scaled_key == scaled_edge and owner == :above) { part += 1 }
+  }
+
+  part
+}
+
+fn check_equal_widths(keys: [Int], count: Int, owner: Owner) {
+  lowest = keys.min() else return
+  highest = keys.max() else return
+  binned = bins.by_width(keys, key => key, count, owner)
+  expect binned.edges.points.first() == lowest and binned.edges.points.last() == highest
+  expect binned.bins.size == min(i128(count), i128(highest) - lowest + 1)
+
+  // In a range that's narrower than count, each number has a bin, and the empty parts have none.
+  is_narrow = binned.bins.size < count
+  for index, bin in binned.bins {
+    expect bin.members == keys.filter(key => {
+      index == if is_narrow { key - lowest } else { plain_part(key, lowest, highest, count, owner) }
+    })
+  }
+}
+
+test "equal widths match exact arithmetic on close keys" (
+  keys: List<Small>,
+  count: Count,
+  owner: Owner,
+) {
+  check_equal_widths(ints(keys), count, owner)
+}
+
+test "equal widths match exact arithmetic on any keys" (
+  keys: List<Int>,
+  count: Count,
+  owner: Owner,
+) {
+  check_equal_widths(keys, count, owner)
+}
+
+test "float edges are evenly spaced, to within rounding" (
+  a: F64,
+  b: F64,
+  count: Count,
+  owner: Owner,
+) {
+  if not a.is_finite() or not b.is_finite() { return }
+  (lowest, highest) = (min(a, b), max(a, b))
+  points = bins.by_width([a, b], x => x, count, owner).edges.points
+  expect points.first() == lowest and points.last() == highest
+
+  // Where the parts are no wider than the rounding, some edges coincide and are removed.
+  tolerance = max(max(a.abs(), b.abs()) * 1e-14, 1e-320)
+  if highest / F64(count) - lowest / F64(count) <= 2.0 * tolerance { return }
+  expect points.size == count + 1
+  for index, point in points {
+    fraction = F64(index) / F64(count)
+    expect (point - (lowest * (1.0 - fraction) + highest * fraction)).abs() <= tolerance
+  }
+}
+
+// The most groups of at least min_size that neighbors can be joined into, by trying every way.
+fn most_groups(sizes: [Int], min_size: Int) -> Int? {
+  if sizes.is_empty() { return 0 }
+  var best: Int? = none
+  for end in 1..=sizes.size {
+    if sizes[..end].sum() >= min_size and most_groups(sizes[end..], min_size) is some(rest) {
+      best = max(best else 0, rest + 1)
+    }
+  }
+
+  best
+}
+
+test "repair only removes inner edges, and as few as it can" (
+  small_keys: List<Small>,
+  inner: [Small; 6],
+  owner: Owner,
+  outer: Outer,
+  min_size: MinSize,
+) {
+  keys = ints(small_keys)
+  points = (ints(inner) + [-4, 4]).sorted()
+  before = bins.by_edges(keys, key => key, points, owner, outer)
+  after = bins.by_edges(keys, key => key, points, owner, outer, min_size)
+  expect after.bins.size == (most_groups(before.bins.map(bin => bin.members.size), min_size) else 1)
+  expect after.low == before.low and after.high == before.high
+  expect after.edges.owner == owner and after.edges.points.all(point => points.has(point))
+  expect after.edges.points.first() == points.first() and after.edges.points.last() == points.last()
+  if before.bins.all(bin => bin.members.size >= min_size) { expect after == before }
+}
+
+test "text keys keep the rules that are proved for numbers" (
+  keys: List<Text?>,
+  count: Count,
+  owner: Owner,
+  min_size: MinSize,
+) {
+  items = keys + [some("m"), some("m")]
+  binned = bins.by_count(items, item => item, count, owner, min_size)
+  expect bins.apply(items, item => item, binned.edges) == binned
+  expect binned.missing.size + binned.bins.sum(bin => bin.members.size) == items.size
+  for bin in binned.bins {
+    expect bin.members == items.filter(item => item is some(key) and bin.range.has(key))
+    expect bin.members.size >= min_size or binned.bins.size == 1
+  }
+}
+
+test "the key function is called once for each item, in order" {
+  var seen = List<Int>()
+  _ = bins.by_count([3, 1, 2], n => {
+    seen.push(n)
+    n
+  }, 2, min_size: 2)
+
+  expect seen == [3, 1, 2]
+}
