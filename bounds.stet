@@ -59,7 +59,7 @@ pub type Edges<K: Ordered + Copy + Owned> {
   pub readonly outer: Outer,
 }
   claim @points.size >= if @outer == :own_bin { 1 } else { 2 }, "must have at least one bin"
-  claim every point in @points { point == point }, "must have no edge that's a NaN"
+  claim every point in @points { not is_nan(point) }, "must have no edge that's a NaN"
   claim every i in 1..@points.size { @points[i - 1] < @points[i] }, "must strictly increase"
 
 Edges is Equal
@@ -96,7 +96,7 @@ pub fn spanning<K: Ordered + Copy + Owned>(
   highest: K,
   owner: Owner,
 ) -> Edges<K> {
-  proved require lowest <= highest
+  require lowest <= highest
 
   claim result.bin_count() <= proposed.size + 1
   claim every key: K { (result.place(key) is :bin(_)) == (lowest <= key <= highest) }
@@ -123,10 +123,10 @@ pub fn from_cuts<K: Ordered + Copy + Owned>(
   owner: Owner,
   excludes_outer: Bool,
 ) -> Edges<K> {
-  proved require lowest <= highest
-  proved require every cut in cuts { is_between(cut, lowest, highest, owner) }
-  proved require every i in 1..cuts.size { cuts[i - 1] < cuts[i] }
-  proved require if excludes_outer {
+  require lowest <= highest
+  require every cut in cuts { is_between(cut, lowest, highest, owner) }
+  require every i in 1..cuts.size { cuts[i - 1] < cuts[i] }
+  require if excludes_outer {
     lowest < highest and every cut in cuts { lowest < cut < highest }
   }
 

@@ -117,6 +117,8 @@ fn by_width<K: Measure + Ordered + Copy + Owned>(
 }
 
 pub fn choose_ints(rows: [Row<Int>], edges: Edges<Int>, count: Int, min_size: Int) {
+  claim never panics
+
   _ = apply(rows, edges)
   _ = by_edges(rows, edges.points, edges.owner, edges.outer, min_size)
   _ = by_count(rows, count, edges.owner, min_size)
@@ -124,6 +126,8 @@ pub fn choose_ints(rows: [Row<Int>], edges: Edges<Int>, count: Int, min_size: In
 }
 
 pub fn choose_floats(rows: [Row<F64>], edges: Edges<F64>, count: Int, min_size: Int) {
+  claim never panics
+
   _ = apply(rows, edges)
   _ = by_edges(rows, edges.points, edges.owner, edges.outer, min_size)
   _ = by_count(rows, count, edges.owner, min_size)

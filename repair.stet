@@ -62,25 +62,25 @@ fn bin_sizes<K: Ordered + Copy + Owned>(edges: Edges<K>, keys: [K?]) -> List<Int
 // Groups the bins from the lowest up, and closes each group as soon as it's large enough. Any bins
 // that are left over join the last group. Group i is the bins in result[i]..result[i + 1].
 fn group_breaks(sizes: [Int], min_size: Int) -> List<Int> {
-  proved require sizes.size >= 1 and every size in sizes { size >= 0 }
+  require min_size >= 1, sizes.size >= 1, every size in sizes { size >= 0 }
 
   claim are_breaks(result, sizes.size) and result.size <= sizes.size + 1
   claim result.size == 2
     or every i in 1..result.size { sizes[result[i - 1]..result[i]].sum() >= min_size }
 
-  var breaks: List<Int> = [0], total = 0
+  var breaks: List<Int> = [0], needed = min_size
   for index, size in sizes {
     invariant 1 <= breaks.size <= index + 1
       and breaks[0] == 0
       and every each in breaks { 0 <= each <= index }
     invariant every i in 1..breaks.size { breaks[i - 1] < breaks[i] }
     invariant every i in 1..breaks.size { sizes[breaks[i - 1]..breaks[i]].sum() >= min_size }
-    invariant total == sizes[breaks[breaks.size - 1]..index].sum()
+    invariant needed > 0 and needed == min_size - sizes[breaks[breaks.size - 1]..index].sum()
 
-    total += size
-    if total >= min_size {
+    needed -= size
+    if needed <= 0 {
       breaks.push(index + 1)
-      total = 0
+      needed = min_size
     }
   }
 
@@ -90,7 +90,7 @@ fn group_breaks(sizes: [Int], min_size: Int) -> List<Int> {
 
 // Returns the edges that have one bin for each group.
 fn join_groups<K: Ordered + Copy + Owned>(edges: Edges<K>, breaks: [Int]) -> Edges<K> {
-  proved require are_breaks(breaks, edges.bin_count())
+  require are_breaks(breaks, edges.bin_count())
 
   claim result.bin_count() == breaks.size - 1
   claim every key: K? {
@@ -132,11 +132,11 @@ fn join_groups<K: Ordered + Copy + Owned>(edges: Edges<K>, breaks: [Int]) -> Edg
   joined
 }
 
-spec fn are_breaks(breaks: [Int], bin_count: Int) -> Bool {
+fn are_breaks(breaks: [Int], bin_count: Int) -> Bool {
   breaks.size >= 2
     and breaks[0] == 0
     and breaks[breaks.size - 1] == bin_count
-    and (every each in breaks { 0 <= each <= bin_count })
+    and (breaks.all(each => 0 <= each <= bin_count))
     and every i in 1..breaks.size { breaks[i - 1] < breaks[i] }
 }
 
