@@ -17,3 +17,13 @@
 5. Edges strictly increase, even when most of the values are identical.
 6. After repair, no bin has fewer members than I asked for, unless it's the only bin.
 7. Repair never pushes an item out of the bins.
+
+## Other rules
+- When two places are equally near to the end of a share, equal counts cut at the lower.
+- In equal counts, `owner` changes the edges but not the members. An infinity is an ordinary key
+  there, and may become an edge.
+- A float edge of equal width is moved to a short decimal if one is within its rounding error, so
+  it's 0.3 and not 0.30000000000000004.
+- Equal widths fail with `no_keys` if every key that isn't missing is infinite.
+- A `min_size` of 0 or less repairs nothing. Low, high and missing items don't count toward it.
+- The key function is called once for each item, in order.
