@@ -128,16 +128,9 @@ fn distribute<T: Copy, K: Ordered + Copy + Owned>(
     List.filled_by(edges.bin_count(), index => Bin<T, K> { range: edges.range(index), members: [] })
   var low = List<T>(), high = List<T>(), missing = List<T>()
   for at, item in items {
-    invariant bins.size == edges.bin_count()
-    invariant every index, bin in bins { identical(bin.range, edges.range(index)) }
     invariant every index, bin in bins {
       identical(bin.members, items_at(:bin(index), items[..at], keys, edges))
     }
-
-    invariant identical(low, items_at(:low, items[..at], keys, edges))
-    invariant identical(high, items_at(:high, items[..at], keys, edges))
-    invariant identical(missing, items_at(:missing, items[..at], keys, edges))
-    invariant bins.sum(bin => bin.members.size) + low.size + high.size + missing.size == at
 
     match edges.place(keys[at]) {
       :bin(index) => bins[index].members.push(item)

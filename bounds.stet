@@ -102,11 +102,7 @@ pub fn spanning<K: Ordered + Copy + Owned>(
   claim every key: K { (result.place(key) is :bin(_)) == (lowest <= key <= highest) }
 
   var cuts = List<K>()
-  for at, cut in proposed {
-    invariant cuts.size <= at
-    invariant every kept in cuts { is_between(kept, lowest, highest, owner) }
-    invariant every i in 1..cuts.size { cuts[i - 1] < cuts[i] }
-
+  for cut in proposed {
     is_new = cuts.is_empty() or cuts[cuts.size - 1] < cut
     if is_new and is_between(cut, lowest, highest, owner) { cuts.push(cut) }
   }

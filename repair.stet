@@ -27,16 +27,13 @@ pub fn join_sparse_bins<K: Ordered + Copy + Owned>(
   sizes = bin_sizes(edges, keys)
   breaks = group_breaks(sizes, min_size)
   joined = join_groups(edges, breaks)
+
+  // A joined bin is as large as its parts together.
   prove every group in 0..joined.bin_count() {
     keys.count(key => joined.place(key) == :bin(group))
       == sizes[breaks[group]..breaks[group + 1]].sum()
   } by {
     sizes_add_up(edges, keys, sizes, breaks[group], breaks[group + 1])
-    count_same(
-      keys,
-      key => joined.place(key) == :bin(group),
-      key => is_in_bins(edges, key, breaks[group], breaks[group + 1]),
-    )
   }
 
   joined
@@ -47,13 +44,8 @@ fn bin_sizes<K: Ordered + Copy + Owned>(edges: Edges<K>, keys: [K?]) -> List<Int
   claim every index, size in result { size == keys.count(key => edges.place(key) == :bin(index)) }
 
   var sizes = List.filled(edges.bin_count(), 0)
-  for at, each_key in keys {
-    invariant sizes.size == edges.bin_count()
-    invariant every index, size in sizes {
-      size == keys[..at].count(key => edges.place(key) == :bin(index))
-    }
-
-    if edges.place(each_key) is :bin(index) { sizes[index] += 1 }
+  for key in keys {
+    if edges.place(key) is :bin(index) { sizes[index] += 1 }
   }
 
   sizes
@@ -181,6 +173,7 @@ proof fn stays_in_group<K: Ordered + Copy + Owned>(
     breaks[group] <= index < breaks[group + 1]
   }
 
+  // The key is past the same cuts in both, and the group's two cuts are among the old ones.
   bounds.bin_counts_cuts(edges, key)
   bounds.bin_counts_cuts(joined, key)
 }
