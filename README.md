@@ -67,7 +67,7 @@ The recipes choose `:included`, or `:own_bin` where a cut falls on the outer edg
 - **Equal widths.** For whole numbers, Decimals and times, an edge is rounded so that each key lands where the exact edge would put it. A range with fewer than `count` values gets a bin for each. Float edges are even to within rounding, and an infinite key is low or high.
 - **Repair.** Going up from the lowest bin, one with fewer than `min_size` members joins the next. Any that are still underfilled at the top join the bin below. `min_size: 1` removes empty bins.
 
-Ten million numbers take under a second to cut into ten bins, and about five seconds for a million bins.
+Ten million numbers take under a second to cut into ten bins, and about five seconds for a million bins. `count` has no limit, and `by_width` takes memory for each bin that it makes.
 
 ## What's proved
 These are proved for Int and F64 keys, with a key function that reads a field (proved.stet). Other types of key run the same code, and text, Decimals and times are tested.
@@ -78,6 +78,6 @@ These are proved for Int and F64 keys, with a key function that reads a field (p
 - Every bin has at least `min_size` members, unless it's the only one. Repair moves no item into the bins or out of them.
 - A recipe makes at most `count` bins, and leaves no item low or high, apart from infinite keys in `by_width`. It fails only for the reasons above.
 - An edge of equal width between whole numbers divides keys as the exact fraction would.
-- No call panics.
+- None of the four calls panics.
 
-Which edges a recipe chooses and which ones repair removes are only tested, against slow, plain versions. The table of boundary rules, the refusal of bad points, telling which floats are infinite and the round trip through JSON are only tested too.
+Which edges a recipe chooses and which ones repair removes are only tested, against slow, plain versions. The table of boundary rules, which given points are accepted, telling which floats are infinite and the round trip through JSON are only tested too.
