@@ -1,11 +1,14 @@
 // Compares the package with slow, plain versions of its recipes. The proofs say that items land
 // where the edges put them, and these say that the edges are the right ones.
 import ../bins { Binned, Outer, Owner }
+import ../equal_width { Measure }
 
 // There are few keys, so that many are equal.
 type Small = Int where -6 <= it <= 6
 type Count = Int where 1 <= it <= 20
 type MinSize = Int where -1 <= it <= 5
+type Usd = Decimal(2)
+type Rate = Decimal(6)
 
 fn members(binned: Binned<Int, Int>) -> List<List<Int>> { binned.bins.map(bin => bin.members) }
 
@@ -58,17 +61,24 @@ fn plain_part(key: Int, lowest: Int, highest: Int, count: Int, owner: Owner) -> 
   part
 }
 
-fn check_equal_widths(keys: [Int], count: Int, owner: Owner) {
-  lowest = keys.min() else return
-  highest = keys.max() else return
+// `units` counts a key in its type's smallest steps, such as cents or microseconds.
+fn check_equal_widths<K: Measure + Ordered + Copy + Owned>(
+  keys: [K],
+  units: fn(K) -> Int,
+  count: Int,
+  owner: Owner,
+) {
+  lowest = keys.map(units).min() else return
+  highest = keys.map(units).max() else return
   binned = bins.by_width(keys, key => key, count, owner)
-  expect binned.edges.points.first() == lowest and binned.edges.points.last() == highest
+  points = binned.edges.points.map(units)
+  expect points.first() == lowest and points.last() == highest and binned.edges.owner == owner
   expect binned.bins.size == min(i128(count), i128(highest) - lowest + 1)
 
   // In a range that's narrower than count, each number has a bin, and the empty parts have none.
   is_narrow = binned.bins.size < count
   for index, bin in binned.bins {
-    expect bin.members == keys.filter(key => {
+    expect bin.members.map(units) == keys.map(units).filter(key => {
       index == if is_narrow { key - lowest } else { plain_part(key, lowest, highest, count, owner) }
     })
   }
@@ -79,15 +89,47 @@ test "equal widths match exact arithmetic on close keys" (
   count: Count,
   owner: Owner,
 ) {
-  check_equal_widths(ints(keys), count, owner)
+  check_equal_widths(ints(keys), key => key, count, owner)
 }
 
 test "equal widths match exact arithmetic on any keys" (
-  keys: List<Int>,
+  numbers: List<Int>,
+  prices: List<Usd>,
+  durations: List<Duration>,
+  moments: List<Moment>,
   count: Count,
   owner: Owner,
 ) {
-  check_equal_widths(keys, count, owner)
+  check_equal_widths(numbers, key => key, count, owner)
+  check_equal_widths(prices, key => key.units, count, owner)
+  check_equal_widths(durations, key => key.micros(), count, owner)
+  check_equal_widths(moments, key => key.micros(), count, owner)
+}
+
+// An edge that's rounded the wrong way misplaces just one value, so here every value is a key.
+test "equal widths match exact arithmetic on every value in a range" {
+  (first, size) = (each(-7, 1_000), each(1..=14))
+  (count, owner) = (each(1..=8), each(Owner.all))
+  steps = List.filled_by(size, i => first + i)
+  check_equal_widths(steps, key => key, count, owner)
+  check_equal_widths(steps.map(n => Usd.units(n)), key => key.units, count, owner)
+  check_equal_widths(steps.map(n => Rate.units(n)), key => key.units, count, owner)
+  check_equal_widths(steps.map(n => n * 1us), key => key.micros(), count, owner)
+  check_equal_widths(steps.map(n => Moment.epoch() + n * 1us), key => key.micros(), count, owner)
+}
+
+test "equal widths span every price and every time" {
+  owner = each(Owner.all)
+  (least, most) = (Int.min_value(), Int.max_value())
+  prices = bins.by_width([least, most], n => Usd.units(n), 2, owner).edges.points
+  expect prices.map(price => price.units) == [least, if owner == :above { 0 } else { -1 }, most]
+
+  // Arithmetic on times is clamped, so an overflow would be a wrong edge and not a panic.
+  longest = (1 << 60) * 1us
+  expect bins.by_width([-longest, longest], key => key, 4, owner).edges.points
+    == [-longest, -longest / 2, 0s, longest / 2, longest]
+  moments = [-2, -1, 0, 1, 2].map(quarters => Moment.epoch() + longest / 4 * quarters)
+  expect bins.by_width(moments, key => key, 4, owner).edges.points == moments
 }
 
 test "float edges are evenly spaced, to within rounding" (
