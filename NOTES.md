@@ -23,7 +23,8 @@
 - In equal counts, `owner` changes the edges but not the members. An infinity is an ordinary key
   there, and may become an edge.
 - A float edge of equal width is moved to a short decimal if one is within its rounding error, so
-  it's 0.3 and not 0.30000000000000004.
+  it's 0.3 and not 0.30000000000000004. It takes the shortest, of at most 12 places, and never
+  moves by more than a thousandth of a bin's width.
 - Equal widths fail with `no_keys` if every key that isn't missing is infinite.
 - A `min_size` of 0 or less repairs nothing. Low, high and missing items don't count toward it.
 - The key function is called once for each item, in order.

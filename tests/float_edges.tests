@@ -1,0 +1,66 @@
+// A float edge of equal width moves to a short decimal if one is within its rounding error.
+import ../bins { Owner }
+
+// A decimal's digits. With many more, a float's rounding would be over a thousandth of a bin.
+type Start = Int where -100_000_000_000 <= it <= 100_000_000_000
+type Step = Int where 1 <= it <= 1_000_000_000
+type Places = Int where 0 <= it <= 12
+type Count = Int where 1 <= it <= 20
+
+// The float that a person gets by writing a decimal down. It's parsed, and not worked out.
+fn written(digits: Int, places: Int) -> F64 {
+  "{digits}e-{places}".to_float() else panic("that's a number")
+}
+
+// Bins evenly spaced decimals. Each has to be an edge, and to land on the side that owns it.
+fn check_decimal_edges(start: Int, step: Int, places: Int, count: Int, owner: Owner) {
+  keys = List.filled_by(count + 1, i => written(start + i * step, places))
+  binned = bins.by_width(keys, key => key, count, owner)
+  expect binned.edges.points == keys
+  for i in 1..count {
+    expect binned.bins[if owner == :above { i } else { i - 1 }].members.has(keys[i])
+  }
+}
+
+fn middle_edge(lowest: F64, highest: F64) -> F64 {
+  bins.by_width([lowest, highest], key => key, 2).edges.points[1]
+}
+
+test "edges are decimals of up to twelve places, on both sides of zero" {
+  check_decimal_edges(each(-70, -30, -10, 0, 1, 999), each(1, 7), each(0..=12), 10, each(Owner.all))
+}
+
+test "any evenly spaced decimals are their own edges" (
+  start: Start,
+  step: Step,
+  places: Places,
+  count: Count,
+  owner: Owner,
+) {
+  check_decimal_edges(start, step, places, count, owner)
+}
+
+test "of several decimals within the rounding error, an edge moves to the shortest" {
+  // Floats are an eighth apart here, and the rounding error is nearly 1.
+  expect middle_edge(1e15, 1e15 + 2000.5) == 1e15 + 1000.0
+}
+
+test "an edge moves no further than its rounding error" {
+  (sign, epsilon) = (each(1.0, -1.0), F64.epsilon())
+  expect middle_edge(0.0, sign * (1.0 + 8.0 * epsilon)) == sign * 0.5
+  expect middle_edge(0.0, sign * (1.0 + 10.0 * epsilon)) == sign * (0.5 + 5.0 * epsilon)
+}
+
+test "an edge moves no further than a thousandth of a bin" {
+  // Each middle is two floats above 1, which is within its rounding error.
+  epsilon = F64.epsilon()
+  middle = 1.0 + 2.0 * epsilon
+  expect middle_edge(middle - 2001.0 * epsilon, middle + 2001.0 * epsilon) == 1.0
+  expect middle_edge(middle - 1999.0 * epsilon, middle + 1999.0 * epsilon) == middle
+}
+
+test "an edge doesn't move to a decimal of thirteen places" {
+  (twelve, thirteen) = (written(123_456_789_012, 12), written(1_234_567_890_123, 13))
+  expect middle_edge(0.0, 2.0 * twelve.nextafter(1.0)) == twelve
+  expect middle_edge(0.0, 2.0 * thirteen.nextafter(1.0)) == thirteen.nextafter(1.0)
+}
