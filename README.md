@@ -45,9 +45,18 @@ Nobody was 65 or over, so that bin joined its neighbor. demo/main.stet is a long
 
 `owner`, `outer` and `min_size` are optional. Each call returns a `Binned`, with `bins` (each has a `range` and `members`), `low`, `high`, `missing` and `edges`. Items are copied, and keep their order in every list.
 
-A key can be of any ordered type, including text. A key that's `none` or a NaN is missing. `by_width` needs distances, so its keys are Int, F64, a Decimal, Duration or Moment. Convert any other number in the key function, as in `person => Int(person.age)`.
+A key can be of any ordered type, including text. A key that's `none` or a NaN is missing. `by_width` needs distances, so its keys are Int, F64, a Decimal, Duration, `time.Milliseconds`, `time.Seconds` or Moment. Convert any other number in the key function, as in `person => Int(person.age)`.
 
 An `Edges` holds its `points` together with its boundary rules, so keep the whole value and not just the points. `json.encode` and `json.decode` save and load one, `bins.Edges<Int>.new(points, owner, outer)` makes one, and `edges.place(key)` says where a single key belongs.
+
+The edges of plain Duration keys can't be saved, since JSON has no form for a Duration, and `json.encode` won't compile. Give the key a unit, `time.Milliseconds` or `time.Seconds`, in its field's type or in the key function. That gives the same bins, and keeps every microsecond:
+
+```stet
+binned = bins.by_width(requests, request => time.Milliseconds(request.took), 3)
+saved = json.encode(binned.edges)  // {"points":[100,133.334,166.667,200],"owner":"above",…}
+edges = json.decode<bins.Edges<time.Milliseconds>>(saved)
+```
+If the field is optional, write `time.Milliseconds(try request.took)`. `apply` takes plain Durations with these edges.
 
 A call fails with a `Problem` if the points are out of order, have a NaN or are too few for a bin, if `count` is less than 1, or if there's no key to derive edges from. A failure of the key function is passed on.
 

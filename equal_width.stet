@@ -1,5 +1,6 @@
 // Derives edges that are evenly spaced from the smallest key to the largest.
 
+import time
 import ./bounds { Edges, Owner }
 
 // A type of key that has distances between its values.
@@ -52,6 +53,19 @@ every Decimal is Measure {
 
 pub Duration is Measure {
   fn even_cuts(self, highest: Duration, count: Int, owner: Owner) -> List<Duration> {
+    whole_cuts(@micros(), highest.micros(), count, owner).map(cut => cut * 1us)
+  }
+}
+
+// A plain Duration has no JSON, so these are the keys to use if the edges will be saved.
+pub time.Milliseconds is Measure {
+  fn even_cuts(self, highest: Self, count: Int, owner: Owner) -> List<Self> {
+    whole_cuts(@micros(), highest.micros(), count, owner).map(cut => cut * 1us)
+  }
+}
+
+pub time.Seconds is Measure {
+  fn even_cuts(self, highest: Self, count: Int, owner: Owner) -> List<Self> {
     whole_cuts(@micros(), highest.micros(), count, owner).map(cut => cut * 1us)
   }
 }

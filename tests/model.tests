@@ -1,5 +1,6 @@
 // Compares the package with slow, plain versions of its recipes. The proofs say that items land
 // where the edges put them, and these say that the edges are the right ones.
+import time
 import ../bins { Binned, Outer, Owner }
 import ../equal_width { Measure }
 
@@ -115,6 +116,8 @@ test "equal widths match exact arithmetic on every value in a range" {
   check_equal_widths(steps.map(n => Usd.units(n)), key => key.units, count, owner)
   check_equal_widths(steps.map(n => Rate.units(n)), key => key.units, count, owner)
   check_equal_widths(steps.map(n => n * 1us), key => key.micros(), count, owner)
+  check_equal_widths(steps.map(n => time.Milliseconds(n * 1us)), key => key.micros(), count, owner)
+  check_equal_widths(steps.map(n => time.Seconds(n * 1us)), key => key.micros(), count, owner)
   check_equal_widths(steps.map(n => Moment.epoch() + n * 1us), key => key.micros(), count, owner)
 }
 
