@@ -91,6 +91,8 @@ fn repair_and_distribute<T: Copy, K: Ordered + Copy + Owned>(
 
   claim result.bins.size == 1 or every bin in result.bins { bin.members.size >= min_size }
   claim result.bins.size <= edges.bin_count()
+  claim repair.only_lacks_inner_edges(result.edges, edges)
+  claim if min_size <= 0 { identical(result.edges, edges) }
   claim every key in keys {
     if edges.place(key) is :bin(_) {
       result.edges.place(key) is :bin(_)

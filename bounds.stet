@@ -70,7 +70,12 @@ pub Edges<K: Json + Ordered + Copy + Owned> is Json
 // Makes edges from points in ascending order. A point that's repeated counts once.
 pub fn Edges.new(points: [K], owner: Owner = :above, outer: Outer = :included) -> Edges<K>
     fails Problem {
+  claim succeeds == can_be_edges(points, outer)
   claim if succeeds { result.owner == owner and result.outer == outer }
+  claim if succeeds {
+    result.lowest() == points[0] and result.highest() == points[points.size - 1]
+  }
+
   claim if succeeds {
     points.all(p => result.points.has(p)) and result.points.all(p => points.has(p))
   }
@@ -86,6 +91,14 @@ pub fn Edges.new(points: [K], owner: Owner = :above, outer: Outer = :included) -
   different.dedup()
   if different.size < if outer == :own_bin { 1 } else { 2 } { fail :too_few_edges }
   Edges { points: different, owner, outer }
+}
+
+// Whether points are in order, have no NaN, and are enough for a bin.
+pub spec fn can_be_edges<K: Ordered>(points: [K], outer: Outer) -> Bool {
+  not points.is_empty()
+    and (every point in points { point == point })
+    and (every i in 1..points.size { points[i - 1] <= points[i] })
+    and (outer == :own_bin or points[0] < points[points.size - 1])
 }
 
 // Makes edges whose bins hold every key from lowest to highest. It leaves out any proposed cut that
@@ -128,6 +141,7 @@ pub fn from_cuts<K: Ordered + Copy + Owned>(
 
   claim result.lowest() == lowest and result.highest() == highest and result.cuts() == cuts
   claim result.owner == owner and (result.outer == :excluded) == excludes_outer
+  claim every point in result.points { point == lowest or point == highest or cuts.has(point) }
 
   var points: List<K> = [lowest]
   points.extend(if cuts.first() == lowest { cuts[1..] } else { cuts })

@@ -44,6 +44,19 @@ test "edges that can't make bins are refused" {
   expect Edges<F64>.new([0.0, F64.nan(), 1.0]) fails :edge_is_nan(1)
 }
 
+test "a refusal names the first point that's wrong" {
+  expect Edges<F64>.new([F64.nan(), 1.0, 0.0]) fails :edge_is_nan(0)
+  expect Edges<F64>.new([1.0, 0.0, F64.nan()]) fails :edge_out_of_order(1)
+}
+
+test "each problem says what's wrong" {
+  expect "{Problem.too_few_edges}" == "there are too few different edges to make a bin"
+  expect "{Problem.edge_is_nan(1)}" == "the edge at index 1 isn't a number"
+  expect "{Problem.edge_out_of_order(2)}" == "the edge at index 2 is less than the one before it"
+  expect "{Problem.count_not_positive(0)}" == "the number of bins must be at least 1, not 0"
+  expect "{Problem.no_keys}" == "there are no keys to derive edges from"
+}
+
 fn ranges(edges: Edges<Int>) -> Text {
   List.filled_by(edges.bin_count(), index => "{edges.range(index)}").join(" ")
 }

@@ -2,6 +2,7 @@
 // generic function is proved for the types that it's given, so each call is made with Int and F64
 // keys.
 import ./bins { Binned, Edges, Outer, Owner, Place }
+import ./bounds
 import ./equal_width { Measure }
 
 pub data Row<K> { id: Int, key: K? }
@@ -72,8 +73,23 @@ fn by_edges<K: Ordered + Copy + Owned>(
   outer: Outer,
   min_size: Int,
 ) -> Binned<Row<K>, K> {
+  claim succeeds == bounds.can_be_edges(points, outer)
   claim if succeeds {
     identical(result, apply(rows, result.edges)) and is_filled(result, min_size)
+  }
+
+  // The edges are the caller's. Only repair may leave one out, and never the first or the last.
+  claim if succeeds { result.edges.points.all(point => points.has(point)) }
+  claim if succeeds {
+    result.edges.points.first() == points.first() and result.edges.points.last() == points.last()
+  }
+
+  claim if succeeds {
+    result.edges.owner == owner and (result.edges.outer == :excluded) == (outer == :excluded)
+  }
+
+  claim if succeeds and min_size <= 0 {
+    result.edges.outer == outer and points.all(point => result.edges.points.has(point))
   }
 
   bins.by_edges(rows, row => row.key, points, owner, outer, min_size)
@@ -116,20 +132,26 @@ fn by_width<K: Measure + Ordered + Copy + Owned>(
   bins.by_width(rows, row => row.key, count, owner, min_size)
 }
 
-pub fn choose_ints(rows: [Row<Int>], edges: Edges<Int>, count: Int, min_size: Int) {
+pub fn choose_ints(rows: [Row<Int>], edges: Edges<Int>, points: [Int], count: Int, min_size: Int) {
   claim never panics
 
   _ = apply(rows, edges)
-  _ = by_edges(rows, edges.points, edges.owner, edges.outer, min_size)
+  _ = by_edges(rows, points, edges.owner, edges.outer, min_size)
   _ = by_count(rows, count, edges.owner, min_size)
   _ = by_width(rows, count, edges.owner, min_size)
 }
 
-pub fn choose_floats(rows: [Row<F64>], edges: Edges<F64>, count: Int, min_size: Int) {
+pub fn choose_floats(
+  rows: [Row<F64>],
+  edges: Edges<F64>,
+  points: [F64],
+  count: Int,
+  min_size: Int,
+) {
   claim never panics
 
   _ = apply(rows, edges)
-  _ = by_edges(rows, edges.points, edges.owner, edges.outer, min_size)
+  _ = by_edges(rows, points, edges.owner, edges.outer, min_size)
   _ = by_count(rows, count, edges.owner, min_size)
   _ = by_width(rows, count, edges.owner, min_size)
 }

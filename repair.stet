@@ -13,6 +13,8 @@ pub fn join_sparse_bins<K: Ordered + Copy + Owned>(
   }
 
   claim result.bin_count() <= edges.bin_count()
+  claim only_lacks_inner_edges(result, edges)
+  claim if min_size <= 0 { identical(result, edges) }
 
   // No key moves into the bins or out of them.
   claim every key: K? {
@@ -37,6 +39,18 @@ pub fn join_sparse_bins<K: Ordered + Copy + Owned>(
   }
 
   joined
+}
+
+// The two have the same ends and boundary rules, and `joined` has no point of its own.
+pub spec fn only_lacks_inner_edges<K: Ordered + Copy + Owned>(
+  joined: Edges<K>,
+  edges: Edges<K>,
+) -> Bool {
+  joined.lowest() == edges.lowest()
+    and joined.highest() == edges.highest()
+    and joined.owner == edges.owner
+    and (joined.outer == :excluded) == (edges.outer == :excluded)
+    and every point in joined.points { edges.points.has(point) }
 }
 
 fn bin_sizes<K: Ordered + Copy + Owned>(edges: Edges<K>, keys: [K?]) -> List<Int> {
@@ -85,6 +99,7 @@ fn join_groups<K: Ordered + Copy + Owned>(edges: Edges<K>, breaks: [Int]) -> Edg
   require are_breaks(breaks, edges.bin_count())
 
   claim result.bin_count() == breaks.size - 1
+  claim only_lacks_inner_edges(result, edges)
   claim every key: K? {
     if edges.place(key) is :bin(_) {
       result.place(key) is :bin(_)
