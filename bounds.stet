@@ -157,7 +157,11 @@ pub fn from_cuts<K: Ordered + Copy + Owned>(
   Edges { points, owner, outer }
 }
 
-pub fn Edges.bin_count(self) -> Int { @cuts().size + 1 }
+pub fn Edges.bin_count(self) -> Int {
+  claim result == if @outer == :own_bin { @points.size } else { @points.size - 1 }
+
+  @cuts().size + 1
+}
 
 // Returns the keys that a bin holds.
 pub fn Edges.range(self, index: Int) -> Range<K> {

@@ -49,6 +49,40 @@ spec fn rows_at<K: Ordered + Copy + Owned>(
   rows.filter(row => edges.place(row.key) == place)
 }
 
+// README.md's table of boundary rules. It reads only the points, the owner and the outer rule, and
+// so shares no helper with the code.
+fn place_of<K: Ordered + Copy + Owned>(key: K, edges: Edges<K>) -> Place {
+  spec points = edges.points
+  spec last = edges.points.size - 1
+
+  // The bin between the first two points is the first, unless the lowest point has its own.
+  spec start = if edges.owner == :below and edges.outer == :own_bin { 1 } else { 0 }
+
+  claim if key < points[0] { result is :low }
+  claim if key > points[last] { result is :high }
+  claim every i in 0..last {
+    if points[i] < key < points[i + 1] { result == :bin(start + i) }
+  }
+
+  claim every i in 0..last {
+    if key == points[if edges.owner == :above { i } else { i + 1 }] { result == :bin(start + i) }
+  }
+
+  claim if edges.owner == :above and key == points[last] {
+    match edges.outer {
+      :included => result == :bin(last - 1)
+      :excluded => result is :high
+      :own_bin => result == :bin(last)
+    }
+  }
+
+  claim if edges.owner == :below and key == points[0] {
+    if edges.outer == :excluded { result is :low } else { result == :bin(0) }
+  }
+
+  edges.place(key)
+}
+
 fn apply<K: Ordered + Copy + Owned>(rows: [Row<K>], edges: Edges<K>) -> Binned<Row<K>, K> {
   claim is_partition(result, rows) and matches_ranges(result, rows)
   claim identical(result.edges, edges)
@@ -132,9 +166,17 @@ fn by_width<K: Measure + Ordered + Copy + Owned>(
   bins.by_width(rows, row => row.key, count, owner, min_size)
 }
 
-pub fn choose_ints(rows: [Row<Int>], edges: Edges<Int>, points: [Int], count: Int, min_size: Int) {
+pub fn choose_ints(
+  rows: [Row<Int>],
+  key: Int,
+  edges: Edges<Int>,
+  points: [Int],
+  count: Int,
+  min_size: Int,
+) {
   claim never panics
 
+  _ = place_of(key, edges)
   _ = apply(rows, edges)
   _ = by_edges(rows, points, edges.owner, edges.outer, min_size)
   _ = by_count(rows, count, edges.owner, min_size)
@@ -143,6 +185,7 @@ pub fn choose_ints(rows: [Row<Int>], edges: Edges<Int>, points: [Int], count: In
 
 pub fn choose_floats(
   rows: [Row<F64>],
+  key: F64,
   edges: Edges<F64>,
   points: [F64],
   count: Int,
@@ -150,10 +193,17 @@ pub fn choose_floats(
 ) {
   claim never panics
 
+  _ = place_of(key, edges)
   _ = apply(rows, edges)
   _ = by_edges(rows, points, edges.owner, edges.outer, min_size)
   _ = by_count(rows, count, edges.owner, min_size)
   _ = by_width(rows, count, edges.owner, min_size)
+}
+
+// The claims on by_width call this, so here's what it means.
+pub proof fn only_infinities_and_nan_have_no_measure(whole: Int, float: F64) {
+  claim whole.is_measurable()
+  claim float.is_measurable() == (-F64.infinity() < float < F64.infinity())
 }
 
 proof fn items_are_rows<K: Ordered + Copy + Owned>(
