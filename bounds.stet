@@ -113,14 +113,26 @@ pub fn spanning<K: Ordered + Copy + Owned>(
 
   claim result.bin_count() <= proposed.size + 1
   claim every key: K { (result.place(key) is :bin(_)) == (lowest <= key <= highest) }
+  claim result.lowest() == lowest and result.highest() == highest and result.owner == owner
+  claim every point in result.points { point == lowest or point == highest or proposed.has(point) }
+  claim if are_cuts(lowest, proposed, highest, owner) { result.cuts() == proposed }
 
   var cuts = List<K>()
-  for cut in proposed {
+  for at, cut in proposed {
+    invariant if are_cuts(lowest, proposed, highest, owner) { identical(cuts, proposed[..at]) }
+    invariant every each in cuts { proposed.has(each) }
+
     is_new = cuts.is_empty() or cuts[cuts.size - 1] < cut
     if is_new and is_between(cut, lowest, highest, owner) { cuts.push(cut) }
   }
 
   from_cuts(lowest, cuts, highest, owner, excludes_outer: false)
+}
+
+// Whether each of these cuts makes a bin of its own.
+pub spec fn are_cuts<K: Ordered>(lowest: K, cuts: [K], highest: K, owner: Owner) -> Bool {
+  (every cut in cuts { is_between(cut, lowest, highest, owner) })
+    and every i in 1..cuts.size { cuts[i - 1] < cuts[i] }
 }
 
 // Makes edges from their two ends and the cuts between bins. If a cut falls on an end, that end has

@@ -4,7 +4,13 @@ import time
 import ./bounds { Edges, Owner }
 
 // A type of key that has distances between its values.
-pub trait Measure {
+pub trait Measure: Ordered {
+  // Whether each value is a whole number of equal steps, such as cents or microseconds.
+  const has_steps: Bool = true
+
+  // That number, for a type that has steps.
+  spec steps(self) -> Int { 0 }
+
   // Whether a range that ends at this value has a width.
   is_measurable(self) -> Bool { true }
 
@@ -12,6 +18,10 @@ pub trait Measure {
   even_cuts(self, highest: Self, count: Int, owner: Owner) -> List<Self>
     require count >= 1
     claim result.size < count
+    claim if Self.has_steps {
+      are_even(self, result, highest, count, owner)
+        and bounds.are_cuts(self, result, highest, owner)
+    }
 
   else "Equal widths need an Int, an F64, a Decimal, a Duration or a Moment, so convert the key."
 }
@@ -32,6 +42,14 @@ pub fn derive<K: Measure + Ordered + Copy + Owned>(
     }
   }
 
+  claim if result is some(edges) {
+    edges.owner == owner and keys.has(edges.lowest()) and keys.has(edges.highest())
+  }
+
+  claim if K.has_steps and result is some(edges) {
+    are_even(edges.lowest(), edges.cuts(), edges.highest(), count, owner)
+  }
+
   measurable =
     keys.filter_map(key => if key is some(value) and value.is_measurable() { value } else { none })
   lowest = try measurable.min()
@@ -40,18 +58,24 @@ pub fn derive<K: Measure + Ordered + Copy + Owned>(
 }
 
 pub Int is Measure {
+  spec fn steps(self) -> Int { self }
+
   fn even_cuts(self, highest: Int, count: Int, owner: Owner) -> List<Int> {
     whole_cuts(self, highest, count, owner)
   }
 }
 
 every Decimal is Measure {
+  spec fn steps(self) -> Int { @units }
+
   fn even_cuts(self, highest: Self, count: Int, owner: Owner) -> List<Self> {
     whole_cuts(@units, highest.units, count, owner).map(cut => Self.units(cut))
   }
 }
 
 pub Duration is Measure {
+  spec fn steps(self) -> Int { @micros() }
+
   fn even_cuts(self, highest: Duration, count: Int, owner: Owner) -> List<Duration> {
     whole_cuts(@micros(), highest.micros(), count, owner).map(cut => cut * 1us)
   }
@@ -59,24 +83,32 @@ pub Duration is Measure {
 
 // A plain Duration has no JSON, so these are the keys to use if the edges will be saved.
 pub time.Milliseconds is Measure {
+  spec fn steps(self) -> Int { @micros() }
+
   fn even_cuts(self, highest: Self, count: Int, owner: Owner) -> List<Self> {
     whole_cuts(@micros(), highest.micros(), count, owner).map(cut => cut * 1us)
   }
 }
 
 pub time.Seconds is Measure {
+  spec fn steps(self) -> Int { @micros() }
+
   fn even_cuts(self, highest: Self, count: Int, owner: Owner) -> List<Self> {
     whole_cuts(@micros(), highest.micros(), count, owner).map(cut => cut * 1us)
   }
 }
 
 pub Moment is Measure {
+  spec fn steps(self) -> Int { @micros() }
+
   fn even_cuts(self, highest: Moment, count: Int, owner: Owner) -> List<Moment> {
     whole_cuts(0, (highest - self).micros(), count, owner).map(cut => self + cut * 1us)
   }
 }
 
 pub F64 is Measure {
+  has_steps = false
+
   fn is_measurable(self) -> Bool { @is_finite() }
 
   fn even_cuts(self, highest: F64, count: Int, _owner: Owner) -> List<F64> {
@@ -88,11 +120,56 @@ pub F64 is Measure {
 fn whole_cuts(lowest: Int, highest: Int, count: Int, owner: Owner) -> List<Int> {
   require lowest <= highest, count >= 1
 
-  claim result.size < count
+  claim result.size == min(count - 1, highest - lowest)
+  claim every i, cut in result {
+    is_rounded_edge(cut - lowest, highest - lowest, i + 1, result.size + 1, owner)
+  }
+
+  claim bounds.are_cuts(lowest, result, highest, owner)
 
   // Once each number has a bin to itself, more parts would only repeat the same cuts.
   parts = Int(min(i128(count), i128(highest) - lowest + 1))
-  List.filled_by(parts - 1, i => whole_cut(lowest, highest, i + 1, parts, owner))
+  cuts = List.filled_by(parts - 1, i => whole_cut(lowest, highest, i + 1, parts, owner))
+  prove every i, cut in cuts {
+    is_rounded_edge(cut - lowest, highest - lowest, i + 1, parts, owner)
+  }
+
+  prove every i in 1..cuts.size { cuts[i - 1] < cuts[i] } by {
+    edges_differ(cuts[i - 1] - lowest, cuts[i] - lowest, highest - lowest, i, parts, owner)
+  }
+
+  cuts
+}
+
+// Whether cuts divide lowest..=highest into count equal parts, or one for each value if that's
+// fewer.
+pub spec fn are_even<K: Measure>(
+  lowest: K,
+  cuts: [K],
+  highest: K,
+  count: Int,
+  owner: Owner,
+) -> Bool {
+  span = highest.steps() - lowest.steps()
+  cuts.size == min(count - 1, span) and every i, cut in cuts {
+    is_rounded_edge(cut.steps() - lowest.steps(), span, i + 1, cuts.size + 1, owner)
+  }
+}
+
+// Whether a whole number is span * part / parts, rounded toward the side that owns it.
+pub spec fn is_rounded_edge(edge: Int, span: Int, part: Int, parts: Int, owner: Owner) -> Bool {
+  match owner {
+    :above => (edge - 1) * parts < span * part <= edge * parts
+    :below => edge * parts <= span * part < (edge + 1) * parts
+  }
+}
+
+proof fn edges_differ(edge: Int, next: Int, span: Int, part: Int, parts: Int, owner: Owner) {
+  require 0 < part, part + 1 < parts <= span + 1
+  require is_rounded_edge(edge, span, part, parts, owner)
+  require is_rounded_edge(next, span, part + 1, parts, owner)
+
+  claim edge < next by { cases parts == span + 1 }
 }
 
 // Returns the cut that's part / parts of the way from lowest to highest. It's rounded toward the
@@ -100,6 +177,8 @@ fn whole_cuts(lowest: Int, highest: Int, count: Int, owner: Owner) -> List<Int> 
 fn whole_cut(lowest: Int, highest: Int, part: Int, parts: Int, owner: Owner) -> Int {
   require lowest <= highest, 0 < part < parts
 
+  claim is_rounded_edge(result - lowest, highest - lowest, part, parts, owner)
+  claim if parts <= highest - lowest + 1 { bounds.is_between(result, lowest, highest, owner) }
   claim every key: Int {
     match owner {
       :above => (key >= result) == ((key - lowest) * parts >= (highest - lowest) * part)

@@ -1,6 +1,9 @@
 // The package's promises, stated from a caller's side. This file is only here for its proofs. A
 // generic function is proved for the types that it's given, so each call is made with Int and F64
 // keys.
+part proved_widths
+
+import time
 import ./bins { Binned, Edges, Outer, Owner, Place }
 import ./bounds
 import ./equal_width { Measure }
@@ -39,6 +42,10 @@ pub spec fn matches_ranges<K: Ordered + Copy + Owned>(
 
 pub spec fn is_filled<K: Ordered + Copy + Owned>(binned: Binned<Row<K>, K>, min_size: Int) -> Bool {
   binned.bins.size == 1 or every bin in binned.bins { bin.members.size >= min_size }
+}
+
+spec fn has_key<K: Ordered + Copy + Owned>(rows: [Row<K>], key: K) -> Bool {
+  rows.any(row => row.key == key)
 }
 
 spec fn rows_at<K: Ordered + Copy + Owned>(
@@ -158,7 +165,11 @@ fn by_width<K: Measure + Ordered + Copy + Owned>(
     identical(result, apply(rows, result.edges)) and is_filled(result, min_size)
   }
 
-  claim if succeeds { result.bins.size <= count }
+  claim if succeeds { result.bins.size <= count and result.edges.owner == owner }
+  claim if succeeds {
+    has_key(rows, result.edges.lowest()) and has_key(rows, result.edges.highest())
+  }
+
   claim if succeeds {
     every row in result.low + result.high { row.key is some(key) and not key.is_measurable() }
   }
