@@ -12,6 +12,9 @@ pub fn derive<K: Ordered + Copy + Owned>(keys: [K?], count: Int, owner: Owner) -
     every key in keys { edges.place(key) is :bin(_) | :missing }
   }
 
+  claim if result is some(edges) { edges.owner == owner }
+  claim if result is some(edges) { edges.points.all(point => keys.has(point)) }
+
   var sorted = keys.filter_map(key => if key is some(value) and not bounds.is_nan(value) {
     value
   } else {

@@ -104,6 +104,14 @@ fn apply<K: Ordered + Copy + Owned>(rows: [Row<K>], edges: Edges<K>) -> Binned<R
     items_are_rows(place, rows, rows.map(row => row.key), edges)
   }
 
+  // Without these, the search for the first claim can take a minute.
+  prove identical(binned.missing, rows_at(:missing, rows, edges))
+  prove identical(binned.low, rows_at(:low, rows, edges))
+  prove identical(binned.high, rows_at(:high, rows, edges))
+  prove every index, bin in binned.bins {
+    identical(bin.members, rows_at(:bin(index), rows, edges))
+  }
+
   binned
 }
 
@@ -151,7 +159,21 @@ fn by_count<K: Ordered + Copy + Owned>(
     result.bins.size <= count and result.low.is_empty() and result.high.is_empty()
   }
 
-  bins.by_count(rows, row => row.key, count, owner, min_size)
+  claim if succeeds { result.edges.owner == owner }
+  claim if succeeds { result.edges.points.all(point => has_key(rows, point)) }
+  claim if succeeds { result.bins.all(bin => not bin.members.is_empty()) }
+
+  binned = bins.by_count(rows, row => row.key, count, owner, min_size)
+  prove every row in rows { binned.edges.place(row.key) is :bin(_) | :missing }
+  prove every point in binned.edges.points { has_key(rows, point) }
+
+  prove every index in 0..binned.edges.bin_count() {
+    rows.any(row => binned.edges.place(row.key) == :bin(index))
+  } by {
+    bin_owns_a_key(rows, binned.edges, index)
+  }
+
+  binned
 }
 
 fn by_width<K: Measure + Ordered + Copy + Owned>(
@@ -215,6 +237,18 @@ pub fn choose_floats(
 pub proof fn only_infinities_and_nan_have_no_measure(whole: Int, float: F64) {
   claim whole.is_measurable()
   claim float.is_measurable() == (-F64.infinity() < float < F64.infinity())
+}
+
+// Each bin owns one of the points, so if they're all keys then no bin is empty.
+proof fn bin_owns_a_key<K: Ordered + Copy + Owned>(rows: [Row<K>], edges: Edges<K>, index: Int) {
+  require 0 <= index < edges.bin_count(), every point in edges.points { has_key(rows, point) }
+
+  claim rows.any(row => edges.place(row.key) == :bin(index))
+
+  point =
+    edges.points[if edges.owner == :below and edges.outer != :own_bin { index + 1 } else { index }]
+  prove edges.range(index).has(point)
+  prove has_key(rows, point)
 }
 
 proof fn items_are_rows<K: Ordered + Copy + Owned>(
