@@ -1,7 +1,7 @@
 // Compares the package with slow, plain versions of its recipes. The proofs say that items land
 // where the edges put them, and these say that the edges are the right ones.
 import time
-import ../bins { Binned, Outer, Owner }
+import ../bins { Binned, Outer, Owner, Range }
 import ../equal_width { Measure }
 
 // There are few keys, so that many are equal.
@@ -42,6 +42,20 @@ test "equal counts match a plain version" (
   expect members(binned) == plain_equal_counts(keys, count)
   expect binned.bins.all(bin => not bin.members.is_empty())
   expect binned.edges.owner == owner and binned.edges.points.all(point => keys.has(point))
+}
+
+test "missing keys don't move a recipe's edges" (
+  keys: List<Small?>,
+  count: Count,
+  owner: Owner,
+  min_size: MinSize,
+) {
+  present = keys.filter_map(key => F64(try key)) + [0.5]
+  all = keys.map(key => key.map(value => F64(value))) + [some(F64.nan()), some(0.5)]
+  expect bins.by_count(all, key => key, count, owner, min_size).edges
+    == bins.by_count(present, key => key, count, owner, min_size).edges
+  expect bins.by_width(all, key => key, count, owner, min_size).edges
+    == bins.by_width(present, key => key, count, owner, min_size).edges
 }
 
 test "different keys are shared out to within one" (size: Count, count: Count, owner: Owner) {
@@ -185,6 +199,39 @@ test "repair only removes inner edges, and as few as it can" (
   expect after.edges.owner == owner and after.edges.points.all(point => points.has(point))
   expect after.edges.points.first() == points.first() and after.edges.points.last() == points.last()
   if before.bins.all(bin => bin.members.size >= min_size) { expect after == before }
+}
+
+// Joins the lowest underfilled bin to the next, or the last to the one below, until none is left.
+fn plain_repair(binned: Binned<Int, Int>, keys: [Int], min_size: Int) -> List<Range<Int>> {
+  var ranges = binned.bins.map(bin => bin.range)
+  while ranges.size > 1 {
+    sparse = ranges.find_where(range => keys.count(key => range.has(key)) < min_size) else break
+    lower = min(sparse, ranges.size - 2)
+    upper = ranges.remove(lower + 1)
+    ranges[lower].to = upper.to
+    ranges[lower].includes_to = upper.includes_to
+  }
+
+  ranges
+}
+
+fn check_repair(keys: [Int], min_size: Int, cut: fn(Int) -> Binned<Int, Int> fails bins.Problem) {
+  expect cut(min_size).bins.map(bin => bin.range) == plain_repair(cut(0), keys, min_size)
+}
+
+test "repair joins the same bins as a plain version, in each call" (
+  small_keys: List<Small>,
+  inner: [Small; 6],
+  count: Count,
+  owner: Owner,
+  outer: Outer,
+  min_size: MinSize,
+) {
+  keys = ints(small_keys) + [0]
+  points = (ints(inner) + [-4, 4]).sorted()
+  check_repair(keys, min_size, size => bins.by_edges(keys, key => key, points, owner, outer, size))
+  check_repair(keys, min_size, size => bins.by_width(keys, key => key, count, owner, size))
+  check_repair(keys, min_size, size => bins.by_count(keys, key => key, count, owner, size))
 }
 
 test "text keys keep the rules that are proved for numbers" (
