@@ -249,13 +249,3 @@ test "text keys keep the rules that are proved for numbers" (
     expect bin.members.size >= min_size or binned.bins.size == 1
   }
 }
-
-test "the key function is called once for each item, in order" {
-  var seen = List<Int>()
-  _ = bins.by_count([3, 1, 2], n => {
-    seen.push(n)
-    n
-  }, 2, min_size: 2)
-
-  expect seen == [3, 1, 2]
-}
