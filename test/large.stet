@@ -1,0 +1,22 @@
+// Cuts the ten million numbers that README.md mentions into a million bins. Work that grew with the
+// items times the bins would never finish.
+import ../bins { Binned }
+
+const size = 10_000_000
+const count = 1_000_000
+
+fn check_runs_of(width: Int, binned: Binned<Int, Int>) {
+  if binned.bins.size != size / width { panic("the number of bins is wrong") }
+  for index, bin in binned.bins {
+    if bin.members.size != width or bin.members.any(number => number / width != index) {
+      panic("a bin has the wrong members")
+    }
+  }
+}
+
+fn main() {
+  // This has each number below size once, since the factor shares none with it.
+  numbers = List.filled_by(size, i => i * 7_919 % size)
+  check_runs_of(10, bins.by_count(numbers, number => number, count))
+  check_runs_of(20, bins.by_width(numbers, number => number, count, min_size: 11))
+}
