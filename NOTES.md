@@ -27,4 +27,5 @@
   moves by more than a thousandth of a bin's width.
 - Equal widths fail with `no_keys` if every key that isn't missing is infinite.
 - A `min_size` of 0 or less repairs nothing. Low, high and missing items don't count toward it.
+- A key that has a NaN inside it, as a tuple may, is missing too.
 - The key function is called once for each item, in order.

@@ -116,6 +116,11 @@ test "equal counts leave out NaN, and count an infinity as a key" {
   expect binned.missing.size == 1 and binned.high.is_empty()
 }
 
+test "a key that has a NaN inside it is missing" {
+  binned = by_count([(1, 0.5), (2, F64.nan()), (3, 0.5)], pair => pair, 2)
+  expect binned.edges.points == [(1, 0.5), (3, 0.5)] and binned.missing.map(pair => pair.0) == [2]
+}
+
 test "equal counts are repaired" {
   expect by_count([0, 0, 0, 1, 2, 2, 2], n => n, 7, min_size: 2).edges.points == [0, 1, 2]
   expect by_count([0, 0, 0, 1, 2, 2, 2], n => n, 7, min_size: 2).bins.size == 2
