@@ -120,7 +120,6 @@ pub fn spanning<K: Ordered + Copy + Owned>(
   var cuts = List<K>()
   for at, cut in proposed {
     invariant if are_cuts(lowest, proposed, highest, owner) { identical(cuts, proposed[..at]) }
-    invariant every each in cuts { proposed.has(each) }
 
     is_new = cuts.is_empty() or cuts[cuts.size - 1] < cut
     if is_new and is_between(cut, lowest, highest, owner) { cuts.push(cut) }

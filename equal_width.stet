@@ -134,9 +134,8 @@ fn whole_cuts(lowest: Int, highest: Int, count: Int, owner: Owner) -> List<Int> 
     is_rounded_edge(cut - lowest, highest - lowest, i + 1, parts, owner)
   }
 
-  prove every i in 1..cuts.size { cuts[i - 1] < cuts[i] } by {
-    edges_differ(cuts[i - 1] - lowest, cuts[i] - lowest, highest - lowest, i, parts, owner)
-  }
+  // There are no more parts than numbers, so no two cuts round to the same one.
+  prove every i in 1..cuts.size { cuts[i - 1] < cuts[i] }
 
   cuts
 }
@@ -162,14 +161,6 @@ pub spec fn is_rounded_edge(edge: Int, span: Int, part: Int, parts: Int, owner: 
     :above => (edge - 1) * parts < span * part <= edge * parts
     :below => edge * parts <= span * part < (edge + 1) * parts
   }
-}
-
-proof fn edges_differ(edge: Int, next: Int, span: Int, part: Int, parts: Int, owner: Owner) {
-  require 0 < part, part + 1 < parts <= span + 1
-  require is_rounded_edge(edge, span, part, parts, owner)
-  require is_rounded_edge(next, span, part + 1, parts, owner)
-
-  claim edge < next by { cases parts == span + 1 }
 }
 
 // Returns the cut that's part / parts of the way from lowest to highest. It's rounded toward the

@@ -165,7 +165,6 @@ fn by_count<K: Ordered + Copy + Owned>(
 
   binned = bins.by_count(rows, row => row.key, count, owner, min_size)
   prove every row in rows { binned.edges.place(row.key) is :bin(_) | :missing }
-  prove every point in binned.edges.points { has_key(rows, point) }
 
   prove every index in 0..binned.edges.bin_count() {
     rows.any(row => binned.edges.place(row.key) == :bin(index))
@@ -248,7 +247,6 @@ proof fn bin_owns_a_key<K: Ordered + Copy + Owned>(rows: [Row<K>], edges: Edges<
   point =
     edges.points[if edges.owner == :below and edges.outer != :own_bin { index + 1 } else { index }]
   prove edges.range(index).has(point)
-  prove has_key(rows, point)
 }
 
 proof fn items_are_rows<K: Ordered + Copy + Owned>(

@@ -190,5 +190,5 @@ proof fn stays_in_group<K: Ordered + Copy + Owned>(
 
   // The key is past the same cuts in both, and the group's two cuts are among the old ones.
   bounds.bin_counts_cuts(edges, key)
-  bounds.bin_counts_cuts(joined, key)
+  bounds.bin_counts_cuts(joined, key)  // This is the other half of that argument.
 }
