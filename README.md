@@ -76,17 +76,31 @@ The recipes choose `:included`, or `:own_bin` where a cut falls on the outer edg
 - **Equal widths.** For whole numbers, Decimals and times, an edge is rounded so that each key lands where the exact edge would put it. A range with fewer than `count` values gets a bin for each. Float edges are even to within rounding, and an infinite key is low or high.
 - **Repair.** Going up from the lowest bin, one with fewer than `min_size` members joins the next. Any that are still underfilled at the top join the bin below. `min_size: 1` removes empty bins.
 
-Ten million numbers take under a second to cut into ten bins, and about five seconds for a million bins. `count` has no limit, and `by_width` takes memory for each bin that it makes.
+Ten million numbers take under a second to cut into ten bins, and about five seconds for a million bins. `count` has no limit, and `by_width` takes memory for each bin that it makes, or with floats, for each that you ask for.
 
 ## What's proved
-These are proved for Int and F64 keys, with a key function that reads a field (proved.stet). Other types of key run the same code, and text, Decimals and times are tested.
+These are proved for Int and F64 keys, with a key function that reads a field (proved.stet).
 - Every item lands in exactly one place, in its original order. Its key alone decides the place, so equal keys land together.
+- That place is the one that the table of boundary rules gives, for any points.
 - A bin's members are exactly the items whose keys are in its range.
 - Applying the returned edges to the same items gives the same result.
-- Edges strictly increase. Those that are read from JSON are checked as they're read.
-- Every bin has at least `min_size` members, unless it's the only one. Repair moves no item into the bins or out of them.
-- A recipe makes at most `count` bins, and leaves no item low or high, apart from infinite keys in `by_width`. It fails only for the reasons above.
-- An edge of equal width between whole numbers divides keys as the exact fraction would.
-- None of the four calls panics.
+- Edges strictly increase, and have the `owner` that you asked for.
+- Every bin has at least `min_size` members, unless it's the only one. Repair removes only inner edges, and moves no item into the bins or out of them.
+- `by_edges` succeeds exactly when its points are in order, have no NaN and are enough for a bin. Its edges are those points, less any that repair removes.
+- A recipe makes at most `count` bins, from the smallest key to the largest, and leaves no item low or high, apart from infinite keys in `by_width`. It fails only for the reasons above.
+- Each edge of `by_count` is one of the keys, and none of its bins is empty.
+- None of the four calls panics, given enough memory.
 
-Which edges a recipe chooses and which ones repair removes are only tested, against slow, plain versions. The table of boundary rules, which given points are accepted, telling which floats are infinite and the round trip through JSON are only tested too.
+These are proved of `by_width` with no `min_size`, for Int, `Decimal(2)`, Duration, `time.Milliseconds`, `time.Seconds` and Moment keys (proved_widths.stet).
+- It makes exactly `count` bins, or one for each value if the range has fewer.
+- Any key in that range, now or later, lands where exact, unrounded edges would put it.
+- It fails only if `count` is less than 1 or there's no key, and doesn't panic, given enough memory.
+
+Edges that are read from JSON are checked at run time, and refused unless they strictly increase and make a bin.
+
+These are only tested:
+- How near `by_count` comes to equal shares, and which bins repair joins. Both are compared with slow, plain versions.
+- That float edges of equal width are evenly spaced, and move to short decimals.
+- That saved edges give the same bins when they're loaded, for Int, F64, Decimal, `time.Milliseconds`, `time.Seconds`, Moment and text keys.
+- Which `Problem` a call fails with, how often it calls the key function, and that it passes on that function's failure.
+- The first list's rules for other types of key, which run the same code. Text, Decimals and times have tests.
