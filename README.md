@@ -100,7 +100,7 @@ Edges that are read from JSON are checked at run time, and refused unless they s
 
 These are only tested:
 - How near `by_count` comes to equal shares, and which bins repair joins. Both are compared with slow, plain versions.
-- That float edges of equal width are evenly spaced, and move to short decimals.
+- That float edges of equal width are evenly spaced, move to short decimals, and leave an infinite key low or high.
 - That saved edges give the same bins when they're loaded, for Int, F64, Decimal, `time.Milliseconds`, `time.Seconds`, Moment and text keys.
 - Which `Problem` a call fails with, how often it calls the key function, and that it passes on that function's failure.
 - The first list's rules for other types of key, which run the same code. Text, Decimals and times have tests.
