@@ -25,6 +25,9 @@
 - A float edge of equal width is moved to a short decimal if one is within its rounding error, so
   it's 0.3 and not 0.30000000000000004. It takes the shortest, of at most 12 places, and never
   moves by more than a thousandth of a bin's width.
+- Where a range has only a few floats for each bin, an equal part that holds no float gets no bin.
+  Floats are twice as far apart above a power of two, so there may then be fewer bins than `count`
+  even if there are as many floats.
 - Equal widths fail with `no_keys` if every key that isn't missing is infinite.
 - A `min_size` of 0 or less repairs nothing. Low, high and missing items don't count toward it.
 - A key that has a NaN inside it, as a tuple may, is missing too.

@@ -73,10 +73,10 @@ The recipes choose `:included`, or `:own_bin` where a cut falls on the outer edg
 
 ## Recipes and repair
 - **Equal counts.** Each cut goes between two different keys, as near as it can to the end of its share. Cuts that coincide count once, so repeated values may leave fewer than `count` bins. None is empty.
-- **Equal widths.** For whole numbers, Decimals and times, an edge is rounded so that each key lands where the exact edge would put it. A range with fewer than `count` values gets a bin for each. Float edges are even to within rounding, and an infinite key is low or high.
+- **Equal widths.** For whole numbers, Decimals and times, an edge is rounded so that each key lands where the exact edge would put it. A range with fewer than `count` values gets a bin for each. Floats land where the exact edges would put them if the range has only one or two for each bin. Other float edges are even to within rounding, and an infinite key is low or high.
 - **Repair.** Going up from the lowest bin, one with fewer than `min_size` members joins the next. Any that are still underfilled at the top join the bin below. `min_size: 1` removes empty bins.
 
-Ten million numbers take under a second to cut into ten bins, and about five seconds for a million bins. `count` has no limit, and `by_width` takes memory for each bin that it makes, or with floats, for each that you ask for.
+Ten million numbers take under a second to cut into ten bins, and about five seconds for a million bins. `count` has no limit, and `by_width` takes memory for each bin that it makes, even one that repair then joins.
 
 ## What's proved
 These are proved for Int and F64 keys, with a key function that reads a field (proved.stet).

@@ -111,8 +111,17 @@ pub F64 is Measure {
 
   fn is_measurable(self) -> Bool { @is_finite() }
 
-  fn even_cuts(self, highest: F64, count: Int, _owner: Owner) -> List<F64> {
+  fn even_cuts(self, highest: F64, count: Int, owner: Owner) -> List<F64> {
     if self == highest { return [] }
+
+    // Rounding to the nearest float would lose bins that are only a few floats wide. Every float in
+    // such a range is a whole number of steps from its start, so it's cut as whole numbers are.
+    step = smallest_step(self, highest)
+    if ((highest - self) / step).to_int(low: 0) is some(steps) and steps / 4 < count {
+      return whole_cuts(0, steps, count, owner)
+        .map(cut => add_rounding(self, F64(cut) * step, owner))
+    }
+
     List.filled_by(count - 1, i => float_cut(self, highest, F64(i + 1), F64(count)))
   }
 }
@@ -180,6 +189,24 @@ fn whole_cut(lowest: Int, highest: Int, part: Int, parts: Int, owner: Owner) -> 
   scaled = (i128(highest) - lowest) * part
   rounds_up = owner == :above and scaled % parts != 0
   Int(lowest + scaled / parts + if rounds_up { 1 } else { 0 })
+}
+
+// Returns the least distance between two floats in a range. They're closest where it's nearest
+// to 0.
+fn smallest_step(lowest: F64, highest: F64) -> F64 {
+  least = max(0.0, max(lowest, -highest))
+  least.nextafter(F64.infinity()) - least
+}
+
+// Past a power of two, floats are two steps apart. A cut that falls between them is rounded toward
+// the side that owns it.
+fn add_rounding(lowest: F64, offset: F64, owner: Owner) -> F64 {
+  cut = lowest + offset
+  match owner {
+    :above if cut - lowest < offset => cut.nextafter(F64.infinity())
+    :below if cut - lowest > offset => cut.nextafter(-F64.infinity())
+    else => cut
+  }
 }
 
 // Returns the cut that's part / parts of the way from lowest to highest.
