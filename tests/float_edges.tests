@@ -64,3 +64,23 @@ test "an edge doesn't move to a decimal of thirteen places" {
   expect middle_edge(0.0, 2.0 * twelve.nextafter(1.0)) == twelve
   expect middle_edge(0.0, 2.0 * thirteen.nextafter(1.0)) == thirteen.nextafter(1.0)
 }
+
+fn sizes(keys: [F64], owner: Owner) -> List<Int> {
+  bins.by_width(keys, key => key, keys.size - 1, owner).bins.map(bin => bin.members.size)
+}
+
+test "very small and very large keys on an edge go to its owner" {
+  expect sizes([1e-13, 2e-13, 3e-13, 4e-13, 5e-13], :above) == [1, 1, 1, 2]
+  expect sizes([1e23, 2e23, 3e23, 4e23, 5e23, 6e23, 7e23], :above) == [1, 1, 1, 1, 1, 2]
+  expect bins.by_width([-3e25, 7e25], key => key, 10).edges.points[3] == 0.0
+}
+
+test "close times in seconds on an edge go to its owner" {
+  times = [1700000000.0001, 1700000000.0002, 1700000000.0003, 1700000000.0004, 1700000000.0005]
+  expect sizes(times, :below) == [2, 1, 1, 1]
+}
+
+test "thirds on an edge go to its owner" {
+  keys = [0.0, 1000.0 / 3.0, 2000.0 / 3.0, 1000.0]
+  expect sizes(keys, :above) == [1, 1, 2] and sizes(keys, :below) == [2, 1, 1]
+}
