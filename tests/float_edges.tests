@@ -1,15 +1,16 @@
-// A float edge of equal width moves to a short decimal if one is within its rounding error.
+// A float key that's on an edge of equal width, as a person would work it out, lands on the side
+// that owns it.
 import ../bins { Owner }
 
-// A decimal's digits. With many more, a float's rounding would be over a thousandth of a bin.
-type Start = Int where -100_000_000_000 <= it <= 100_000_000_000
-type Step = Int where 1 <= it <= 1_000_000_000
-type Places = Int where 0 <= it <= 12
+// A float keeps any decimal of up to 15 digits, over this range of sizes.
+type Start = Int where -900_000_000_000_000 <= it <= 900_000_000_000_000
+type Step = Int where 1 <= it <= 4_000_000_000_000
+type Places = Int where -290 <= it <= 300
 type Count = Int where 1 <= it <= 20
 
 // The float that a person gets by writing a decimal down. It's parsed, and not worked out.
 fn written(digits: Int, places: Int) -> F64 {
-  "{digits}e-{places}".to_float() else panic("that's a number")
+  "{digits}e{-places}".to_float() else panic("that's a number")
 }
 
 // Bins evenly spaced decimals. Each has to be an edge, and to land on the side that owns it.
@@ -38,6 +39,24 @@ test "any evenly spaced decimals are their own edges" (
   owner: Owner,
 ) {
   check_decimal_edges(start, step, places, count, owner)
+}
+
+test "so are the closest decimals of fifteen digits, at any size" {
+  start = each(-999_999_999_999_999, 100_000_000_000_000, 999_999_999_999_989)
+  check_decimal_edges(start, 1, each(-293, -20, 0, 5, 15, 40, 320), 10, each(Owner.all))
+}
+
+test "between whole numbers, each edge is the float nearest to its fraction" (
+  start: i32,
+  width: u32,
+  count: Count,
+  owner: Owner,
+) {
+  (lowest, highest) = (Int(start), Int(start) + width + 1)
+
+  // Only the division rounds.
+  fractions = List.filled_by(count + 1, i => F64(lowest * (count - i) + highest * i) / F64(count))
+  expect bins.by_width([lowest, highest], n => F64(n), count, owner).edges.points == fractions
 }
 
 test "of several decimals within the rounding error, an edge moves to the shortest" {
