@@ -73,7 +73,8 @@ The recipes choose `:included`, or `:own_bin` where a cut falls on the outer edg
 
 ## Recipes and repair
 - **Equal counts.** Each cut goes between two different keys, as near as it can to the end of its share. Cuts that coincide count once, so repeated values may leave fewer than `count` bins. None is empty.
-- **Equal widths.** For whole numbers, Decimals and times, an edge is rounded so that each key lands where the exact edge would put it. A range with fewer than `count` values gets a bin for each. Floats land where the exact edges would put them if the range has only one or two for each bin. Other float edges are even to within rounding, and an infinite key is low or high.
+- **Equal widths.** For whole numbers, Decimals and times, an edge is rounded so that each key lands where the exact edge would put it. A range with fewer than `count` values gets a bin for each. An infinite key is low or high.
+- **Equal widths of floats.** If the smallest and largest keys are decimals of up to 15 digits, each edge is worked out from those decimals, and is the float nearest to the answer. So it's 0.3 and not 0.30000000000000004, and a key of 0.3 is on it. Between other ends, edges are even to within rounding. With any ends, if a bin would be only a few floats wide, its edges are rounded as those of whole numbers are.
 - **Repair.** Going up from the lowest bin, one with fewer than `min_size` members joins the next. Any that are still underfilled at the top join the bin below. `min_size: 1` removes empty bins.
 
 Ten million numbers take under a second to cut into ten bins, and about five seconds for a million bins. `count` has no limit, and `by_width` takes memory for each bin that it makes, even one that repair then joins.
@@ -100,7 +101,7 @@ Edges that are read from JSON are checked at run time, and refused unless they s
 
 These are only tested:
 - How near `by_count` comes to equal shares, and which bins repair joins. Both are compared with slow, plain versions.
-- That float edges of equal width are evenly spaced, move to short decimals, and leave an infinite key low or high.
+- Where float edges of equal width go, that there are as many bins as there should be, and that an infinite key is low or high.
 - That saved edges give the same bins when they're loaded, for Int, F64, Decimal, `time.Milliseconds`, `time.Seconds`, Moment and text keys.
 - Which `Problem` a call fails with, how often it calls the key function, and that it passes on that function's failure.
 - The first list's rules for other types of key, which run the same code. Text, Decimals and times have tests.

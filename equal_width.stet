@@ -2,6 +2,7 @@
 
 import time
 import ./bounds { Edges, Owner }
+import ./decimal_range
 
 // A type of key that has distances between its values.
 pub trait Measure: Ordered {
@@ -122,7 +123,10 @@ pub F64 is Measure {
         .map(cut => add_rounding(self, F64(cut) * step, owner))
     }
 
-    List.filled_by(count - 1, i => float_cut(self, highest, F64(i + 1), F64(count)))
+    decimals = decimal_range.between(self, highest)
+    List.filled_by(count - 1, i => {
+      decimals?.cut(i + 1, count) else float_cut(self, highest, F64(i + 1), F64(count))
+    })
   }
 }
 
@@ -209,7 +213,7 @@ fn add_rounding(lowest: F64, offset: F64, owner: Owner) -> F64 {
   }
 }
 
-// Returns the cut that's part / parts of the way from lowest to highest.
+// Returns the cut that's part / parts of the way from lowest to highest, to within rounding.
 fn float_cut(lowest: F64, highest: F64, part: F64, parts: F64) -> F64 {
   span = highest - lowest
   cut = if (span * parts).is_finite() {

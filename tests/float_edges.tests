@@ -59,6 +59,20 @@ test "between whole numbers, each edge is the float nearest to its fraction" (
   expect bins.by_width([lowest, highest], n => F64(n), count, owner).edges.points == fractions
 }
 
+// An end that has over 15 digits isn't taken as exact, and the next tests are of such ends too.
+test "if an end is off by a rounding, edges still move to decimals of up to twelve places" {
+  (start, step, places) = (each(-70, -30, 0, 1, 999), each(1, 7), each(0..=12))
+  decimals = List.filled_by(11, i => written(start + i * step, places))
+  ends = [decimals[0], decimals[10].nextafter(each(F64.infinity(), -F64.infinity()))]
+  expect bins.by_width(ends, key => key, 10).edges.points[..10] == decimals[..10]
+}
+
+test "a small end's digits are counted from the first of the larger end" {
+  expect middle_edge(0.90000000000001, 1.1) == 1.000000000000005
+  expect middle_edge(0.900000000000001, 19.1) == 10.0
+  expect middle_edge(-19.1, 0.900000000000007) == -9.1
+}
+
 test "of several decimals within the rounding error, an edge moves to the shortest" {
   // Floats are an eighth apart here, and the rounding error is nearly 1.
   expect middle_edge(1e15, 1e15 + 2000.5) == 1e15 + 1000.0
