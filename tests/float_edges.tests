@@ -46,17 +46,31 @@ test "so are the closest decimals of fifteen digits, at any size" {
   check_decimal_edges(start, 1, each(-293, -20, 0, 5, 15, 40, 320), 10, each(Owner.all))
 }
 
+fn check_fractions(lowest: Int, highest: Int, count: Int, owner: Owner) {
+  // Only the division rounds.
+  fractions = List.filled_by(count + 1, i => F64(lowest * (count - i) + highest * i) / F64(count))
+  expect bins.by_width([lowest, highest], n => F64(n), count, owner).edges.points == fractions
+}
+
 test "between whole numbers, each edge is the float nearest to its fraction" (
   start: i32,
   width: u32,
   count: Count,
   owner: Owner,
 ) {
-  (lowest, highest) = (Int(start), Int(start) + width + 1)
+  check_fractions(start, Int(start) + width + 1, count, owner)
+}
 
-  // Only the division rounds.
-  fractions = List.filled_by(count + 1, i => F64(lowest * (count - i) + highest * i) / F64(count))
-  expect bins.by_width([lowest, highest], n => F64(n), count, owner).edges.points == fractions
+test "so are small fractions, which need the most places" {
+  check_fractions(each(-1, 0), 1, each(1..=200), :above)
+}
+
+test "either end can be zero, however large or small the other is" {
+  check_decimal_edges(each(-70, 0), 7, each(-40..=40), 10, :above)
+}
+
+test "an edge at zero isn't negative zero" {
+  expect middle_edge(each(-1.0, -1.0 - F64.epsilon()), 1.0).bits() == 0
 }
 
 // An end that has over 15 digits isn't taken as exact, and the next tests are of such ends too.
