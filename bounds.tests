@@ -87,3 +87,23 @@ test "saved edges that break a rule are refused" {
   saved = `{"points":` + points + `,"owner":"above","outer":"included"}`
   expect json.decode<Edges<F64>>(saved) fails json.Error { .. }
 }
+
+// A lone NaN isn't out of order with anything, so only the rule on NaNs can refuse it.
+test "under each boundary rule, saved edges are loaded only if they make a bin" {
+  nan = F64.nan()
+  choices: List<List<F64>> = [[], [1.0], [nan], [1.0, 2.0], [2.0, 1.0], [1.0, 2.0, nan]]
+  points = choices[each(0..choices.size)]
+  (owner, outer) = (each(Owner.all), each(Outer.all))
+  saved = `{"points":`
+    + json.encode(points)
+    + `,"owner":"`
+    + owner.name
+    + `","outer":"`
+    + outer.name
+    + `"}`
+  if points == [1.0, 2.0] or (points == [1.0] and outer == :own_bin) {
+    expect json.decode<Edges<F64>>(saved) == Edges<F64>.new(points, owner, outer)
+  } else {
+    expect json.decode<Edges<F64>>(saved) fails json.Error { .. }
+  }
+}
