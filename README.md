@@ -88,7 +88,7 @@ These are proved for Int and F64 keys, with a key function that reads a field (p
 - Edges strictly increase, and have the `owner` that you asked for.
 - Every bin has at least `min_size` members, unless it's the only one. Repair removes only inner edges, and moves no item into the bins or out of them.
 - `by_edges` succeeds exactly when its points are in order, have no NaN and are enough for a bin. Its edges are those points, less any that repair removes.
-- A recipe makes at most `count` bins, from the smallest key to the largest, and leaves no item low or high, apart from infinite keys in `by_width`. It fails only for the reasons above.
+- A recipe makes at most `count` bins, from the smallest key to the largest, and leaves no item low or high, apart from infinite keys in `by_width`, which are never in a bin. It fails only for the reasons above.
 - Each edge of `by_count` is one of the keys, and none of its bins is empty.
 - None of the four calls panics, given enough memory.
 
@@ -101,7 +101,7 @@ Edges that are read from JSON are checked at run time, and refused unless they s
 
 These are only tested:
 - How near `by_count` comes to equal shares, and which bins repair joins. Both are compared with slow, plain versions.
-- Where float edges of equal width go, that there are as many bins as there should be, and that an infinite key is low or high.
+- Where float edges of equal width go, and that they make as many bins as they should. The proofs alone would allow a single bin.
 - That saved edges give the same bins when they're loaded, for Int, F64, Decimal, `time.Milliseconds`, `time.Seconds`, Moment and text keys.
 - Which `Problem` a call fails with, how often it calls the key function, and that it passes on that function's failure.
 - The first list's rules for other types of key, which run the same code. Text, Decimals and times have tests.

@@ -47,6 +47,10 @@ pub fn derive<K: Measure + Ordered + Copy + Owned>(
     edges.owner == owner and keys.has(edges.lowest()) and keys.has(edges.highest())
   }
 
+  claim if result is some(edges) {
+    edges.lowest().is_measurable() and edges.highest().is_measurable()
+  }
+
   claim if K.has_steps and result is some(edges) {
     are_even(edges.lowest(), edges.cuts(), edges.highest(), count, owner)
   }

@@ -191,6 +191,13 @@ fn by_width<K: Measure + Ordered + Copy + Owned>(
     has_key(rows, result.edges.lowest()) and has_key(rows, result.edges.highest())
   }
 
+  // An infinite key doesn't stretch the bins to reach it.
+  claim if succeeds {
+    every row in rows {
+      if row.key is some(key) and not key.is_measurable() { result.edges.place(key) is not :bin(_) }
+    }
+  }
+
   claim if succeeds {
     every row in result.low + result.high { row.key is some(key) and not key.is_measurable() }
   }
