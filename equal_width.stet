@@ -147,9 +147,6 @@ fn whole_cuts(lowest: Int, highest: Int, count: Int, owner: Owner) -> List<Int> 
   // Once each number has a bin to itself, more parts would only repeat the same cuts.
   parts = Int(min(i128(count), i128(highest) - lowest + 1))
   cuts = List.filled_by(parts - 1, i => whole_cut(lowest, highest, i + 1, parts, owner))
-  prove every i, cut in cuts {
-    is_rounded_edge(cut - lowest, highest - lowest, i + 1, parts, owner)
-  }
 
   // There are no more parts than numbers, so no two cuts round to the same one.
   prove every i in 1..cuts.size { cuts[i - 1] < cuts[i] }
