@@ -8,6 +8,12 @@
   marked as having a bin to itself.
 - **Which neighbor does an underfilled bin join?** The next one up, and the last bin joins the one
   below. That keeps as many bins as any way of joining could.
+- **Should `by_width` limit `count`?** It doesn't, since the spec gives no limit. A huge `count`
+  over a wide range runs out of memory, even with two items and a `min_size` that would leave two
+  bins. The alternative is a limit that the caller can change, with a `Problem` of its own.
+- **Should callers be able to name the types that `by_width` takes?** The trait `Measure` is private,
+  so nobody can write a generic function around `by_width`, or add a type of key. Making it public
+  would make its members part of the interface.
 
 ## Rules that must always hold
 1. Every item lands in exactly one place: one bin, or the low, high or missing list.

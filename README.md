@@ -45,7 +45,7 @@ Nobody was 65 or over, so that bin joined its neighbor. demo/main.stet is a long
 
 `owner`, `outer` and `min_size` are optional. Each call returns a `Binned`, with `bins` (each has a `range` and `members`), `low`, `high`, `missing` and `edges`. Items are copied, and keep their order in every list.
 
-A key can be of any ordered type, including text. A key that's `none` or a NaN is missing. `by_width` needs distances, so its keys are Int, F64, a Decimal, Duration, `time.Milliseconds`, `time.Seconds` or Moment. Convert any other number in the key function, as in `person => Int(person.age)`.
+A key can be of any ordered type, including text. A key that's `none` or a NaN is missing. `by_width` needs distances, so its keys are Int, F64, a Decimal, Duration, `time.Milliseconds`, `time.Seconds` or Moment. Convert any other number in the key function, including an Int or a Decimal whose type has a `where`, as in `person => Int(person.age)`.
 
 An `Edges` holds its `points` together with its boundary rules, so keep the whole value and not just the points. `json.encode` and `json.decode` save and load one, `bins.Edges<Int>.new(points, owner, outer)` makes one, and `edges.place(key)` says where a single key belongs.
 
@@ -77,7 +77,7 @@ The recipes choose `:included`, or `:own_bin` where a cut falls on the outer edg
 - **Equal widths of floats.** If the smallest and largest keys are decimals of up to 15 digits, each edge is worked out from those decimals, and is the float nearest to the answer. So it's 0.3 and not 0.30000000000000004, and a key of 0.3 is on it. Between other ends, edges are even to within rounding. With any ends, if a bin would be only a few floats wide, its edges are rounded as those of whole numbers are.
 - **Repair.** Going up from the lowest bin, one with fewer than `min_size` members joins the next. Any that are still underfilled at the top join the bin below. `min_size: 1` removes empty bins.
 
-Ten million numbers take under a second to cut into ten bins, and about five seconds for a million bins. `count` has no limit, and `by_width` takes memory for each bin that it makes, even one that repair then joins.
+Ten million numbers take under a second to cut into ten bins, and about five seconds for a million bins. `count` has no limit, and `by_width` takes memory for each bin that it makes, even one that repair then joins. So put your own limit on a `count` that comes from outside, since running out of memory stops the program.
 
 ## What's proved
 These are proved for Int and F64 keys, with a key function that reads a field (proved.stet).
