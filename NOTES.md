@@ -8,21 +8,22 @@
   marked as having a bin to itself.
 - **Which neighbor does an underfilled bin join?** The next one up, and the last bin joins the one
   below. That keeps as many bins as any way of joining could.
-- **Should `by_width` limit `count`?** It doesn't, since the spec gives no limit. A huge `count`
-  over a wide range runs out of memory, even with two items and a `min_size` that would leave two
-  bins. The alternative is a limit that the caller can change, with a `Problem` of its own.
-- **Should callers be able to name the types that `by_width` takes?** The trait `Measure` is private,
-  so nobody can write a generic function around `by_width`, or add a type of key. Making it public
-  would make its members part of the interface.
+- **What does the outer rule do to a lone point with one open end?** The point is both the inner
+  edge of the open bin and the closed end, so the outer rule applies if it's that end's. With the
+  point 5, the high end open and edges owned below, the bins are [5, ..) if it's included, (5, ..)
+  if it's excluded, and [5, 5] and (5, ..) if it has its own.
 
 ## Rules that must always hold
 1. Every item lands in exactly one place: one bin, or the low, high or missing list.
 2. Items with equal keys always land together.
-3. An item is in the bin whose range says that it holds its key.
+3. A bin holds just the items that its range describes.
 4. Applying the returned edges to the same items gives the same bins.
 5. Edges strictly increase, even when most of the values are identical.
-6. After repair, no bin has fewer members than I asked for, unless it's the only bin.
+6. After repair, no bin, open or closed, has fewer members than I asked for, unless it's the only
+   bin.
 7. Repair never pushes an item out of the bins.
+8. No key, now or later, is low when the low end is open or high when the high end is open, even
+   after repair, saving and loading.
 
 ## Other rules
 - When two places are equally near to the end of a share, equal counts cut at the lower.
@@ -36,6 +37,14 @@
   Floats are twice as far apart above a power of two, so there may then be fewer bins than `count`
   even if there are as many floats.
 - Equal widths fail with `no_keys` if every key that isn't missing is infinite.
+- An infinite key isn't one of the outliers, which are counted among the finite keys.
+- `by_width` checks `count` and then `outliers`, both before it calls the key function. A negative
+  number of outliers is refused as negative, whether or not an end is open.
+- Edges keep an outer rule that has no effect because its end is open. Two that differ only in that
+  give the same bins, but aren't equal.
+- Edges with no open end are saved with no `open` field.
+- No bin leaves out both of its ends, but a range that's made so is labeled "over 18 to under 65".
 - A `min_size` of 0 or less repairs nothing. Low, high and missing items don't count toward it.
-- A key that has a NaN inside it, as a tuple may, is missing too.
+- A key that has a NaN inside it, as a tuple may, is missing too. No range has a missing key, not
+  even (.., ..).
 - The key function is called once for each item, in order.
