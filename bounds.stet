@@ -17,19 +17,46 @@ pub type Outer =
 // Where a key belongs. Bins are numbered from 0.
 pub type Place = missing | low | bin(Int) | high
 
-// The keys that one bin holds. It prints as an interval, such as "[0, 18)".
-pub data Range<K> { from: K, to: K, includes_from: Bool, includes_to: Bool }
+// The keys that one bin holds. An end that's open is none, and isn't included. A range prints as an
+// interval, such as "[0, 18)" or "[65, ..)".
+pub data Range<K> { from: K?, to: K?, includes_from: Bool, includes_to: Bool }
 
+// No range has a NaN, since that's a missing key.
 pub fn Range.has<K: Ordered>(self, key: K) -> Bool {
-  (@from < key or (@includes_from and key == @from))
-    and (key < @to or (@includes_to and key == @to))
+  if is_nan(key) { return false }
+  if @from is some(from) and not (from < key or (@includes_from and key == from)) { return false }
+  if @to is some(to) and not (key < to or (@includes_to and key == to)) { return false }
+  true
 }
 
 Range<K: Shown> is Shown {
   fn text(self) -> Text {
-    opening = if @includes_from { "[" } else { "(" }
-    closing = if @includes_to { "]" } else { ")" }
-    "{opening}{@from}, {@to}{closing}"
+    start = match @from {
+      some(from) => if @includes_from { "[{from}" } else { "({from}" }
+      none => "(.."
+    }
+
+    end = match @to {
+      some(to) => if @includes_to { "{to}]" } else { "{to})" }
+      none => "..)"
+    }
+
+    "{start}, {end}"
+  }
+}
+
+// Returns the range in words, for a report, such as "18 to under 65" or "65 and over".
+pub fn Range.label<K: Equal + Shown>(self) -> Text {
+  match (@from, @to) {
+    (none, none) => "any"
+    (none, some(to)) => if @includes_to { "{to} and under" } else { "under {to}" }
+    (some(from), none) => if @includes_from { "{from} and over" } else { "over {from}" }
+    (some(from), some(to)) if from == to and @includes_from and @includes_to => "{from}"
+    (some(from), some(to)) => {
+      over = if @includes_from { "" } else { "over " }
+      under = if @includes_to { "" } else { "under " }
+      "{over}{from} to {under}{to}"
+    }
   }
 }
 
