@@ -12,6 +12,7 @@ import ./equal_width { Measure }
 import ./repair
 
 pub type Edges<K: Ordered + Copy + Owned> = bounds.Edges<K>
+pub type Open = bounds.Open
 pub type Owner = bounds.Owner
 pub type Outer = bounds.Outer
 pub type Place = bounds.Place
@@ -29,7 +30,8 @@ pub data Binned<T, K: Ordered + Copy + Owned> {
   edges: Edges<K>,
 }
 
-// Cuts items at the given edges, which have to be in ascending order.
+// Cuts items at the given edges, which have to be in ascending order. An open end adds a bin beyond
+// the outermost point.
 pub fn by_edges<T: Copy, K: Ordered + Copy + Owned, E>(
   items: [T],
   key: fn(T) -> K? fails E,
@@ -37,8 +39,9 @@ pub fn by_edges<T: Copy, K: Ordered + Copy + Owned, E>(
   owner: Owner = :above,
   outer: Outer = :included,
   min_size: Int = 0,
+  open: Open = :neither,
 ) -> Binned<T, K> fails Problem | E {
-  edges = Edges.new(points, owner, outer)
+  edges = Edges.new(points, owner, outer, open)
   repair_and_distribute(items, items.map(key), edges, min_size)
 }
 

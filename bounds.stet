@@ -8,11 +8,20 @@ pub type Owner =
   | below  // (0, 18], (18, 65]
 
 // One outer edge has no bin on its owner's side: the last if edges belong above, and otherwise the
-// first. This says what becomes of a key that's exactly on it.
+// first. This says what becomes of a key that's exactly on it, and has no effect if that end is
+// open.
 pub type Outer =
   | included  // It joins the nearest bin: [0, 18), [18, 65]
   | excluded  // It's high or low: [0, 18), [18, 65)
   | own_bin   // It has a bin to itself: [0, 18), [18, 65), [65, 65]
+
+// Which ends have no edge, so that the outermost bin holds every key on its side.
+pub table Open | at_low: Bool | at_high: Bool {
+  neither      | false        | false
+  low          | true         | false
+  high         | false        | true
+  both         | true         | true
+}
 
 // Where a key belongs. Bins are numbered from 0.
 pub type Place = missing | low | bin(Int) | high
@@ -80,27 +89,46 @@ Problem is Shown {
 }
 
 // Where the bins meet and end, and who owns each edge. It's all that's needed to bin later data.
+// An open end has no point.
 pub type Edges<K: Ordered + Copy + Owned> {
   pub readonly points: List<K>,
   pub readonly owner: Owner,
   pub readonly outer: Outer,
+  pub readonly open: Open = :neither,
 }
-  claim @points.size >= if @outer == :own_bin { 1 } else { 2 }, "must have at least one bin"
+  claim @points.size >= fewest_points(@outer, @open), "must have at least one bin"
   claim every point in @points { not is_nan(point) }, "must have no edge that's a NaN"
   claim every i in 1..@points.size { @points[i - 1] < @points[i] }, "must strictly increase"
 
 Edges is Equal
 
-// Edges that are read back are tested against the claims above.
-pub Edges<K: Json + Ordered + Copy + Owned> is Json
+// Edges that are read back are tested against the claims above. Closed ones are saved with no
+// `open`, as they were before ends could be open.
+pub Edges<K: Json + Ordered + Copy + Owned> is Json { omits_defaults = true }
 
-// Makes edges from points in ascending order. A point that's repeated counts once.
-pub fn Edges.new(points: [K], owner: Owner = :above, outer: Outer = :included) -> Edges<K>
-    fails Problem {
-  claim succeeds == can_be_edges(points, outer)
-  claim if succeeds { result.owner == owner and result.outer == outer }
+fn fewest_points(outer: Outer, open: Open) -> Int {
+  match open {
+    :neither => if outer == :own_bin { 1 } else { 2 }
+    :low | :high => 1
+    :both => 0
+  }
+}
+
+// Makes edges from points in ascending order. A point that's repeated counts once. An open end adds
+// a bin beyond the outermost point.
+pub fn Edges.new(
+  points: [K],
+  owner: Owner = :above,
+  outer: Outer = :included,
+  open: Open = :neither,
+) -> Edges<K> fails Problem {
+  claim succeeds == can_be_edges(points, outer, open)
   claim if succeeds {
-    result.lowest() == points[0] and result.highest() == points[points.size - 1]
+    result.owner == owner and result.outer == outer and result.open == open
+  }
+
+  claim if succeeds {
+    result.points.first() == points.first() and result.points.last() == points.last()
   }
 
   claim if succeeds {
@@ -116,16 +144,16 @@ pub fn Edges.new(points: [K], owner: Owner = :above, outer: Outer = :included) -
 
   var different = copy points
   different.dedup()
-  if different.size < if outer == :own_bin { 1 } else { 2 } { fail :too_few_edges }
-  Edges { points: different, owner, outer }
+  if different.size < fewest_points(outer, open) { fail :too_few_edges }
+  Edges { points: different, owner, outer, open }
 }
 
 // Whether points are in order, have no NaN, and are enough for a bin.
-pub spec fn can_be_edges<K: Ordered>(points: [K], outer: Outer) -> Bool {
-  not points.is_empty()
-    and (every point in points { point == point })
+pub spec fn can_be_edges<K: Ordered>(points: [K], outer: Outer, open: Open) -> Bool {
+  if points.is_empty() { return open == :both }
+  (every point in points { point == point })
     and (every i in 1..points.size { points[i - 1] <= points[i] })
-    and (outer == :own_bin or points[0] < points[points.size - 1])
+    and (open != :neither or outer == :own_bin or points[0] < points[points.size - 1])
 }
 
 // Makes edges whose bins hold every key from lowest to highest. It leaves out any proposed cut that
@@ -161,42 +189,59 @@ pub spec fn are_cuts<K: Ordered>(lowest: K, cuts: [K], highest: K, owner: Owner)
     and every i in 1..cuts.size { cuts[i - 1] < cuts[i] }
 }
 
-// Makes edges from their two ends and the cuts between bins. If a cut falls on an end, that end has
-// a bin to itself.
+// Makes edges from their two ends and the cuts between bins. An end that's none is open. If a cut
+// falls on an end, that end has a bin to itself.
 pub fn from_cuts<K: Ordered + Copy + Owned>(
-  lowest: K,
+  lowest: K?,
   cuts: [K],
-  highest: K,
+  highest: K?,
   owner: Owner,
   excludes_outer: Bool,
 ) -> Edges<K> {
-  require lowest <= highest
+  require are_ends(lowest, highest, may_be_equal: not excludes_outer)
   require every cut in cuts { is_between(cut, lowest, highest, owner) }
   require every i in 1..cuts.size { cuts[i - 1] < cuts[i] }
   require if excludes_outer {
-    lowest < highest and every cut in cuts { lowest < cut < highest }
+    every cut in cuts { lowest != cut and highest != cut }
   }
 
   claim result.lowest() == lowest and result.highest() == highest and result.cuts() == cuts
   claim result.owner == owner and (result.outer == :excluded) == excludes_outer
   claim every point in result.points { point == lowest or point == highest or cuts.has(point) }
 
-  var points: List<K> = [lowest]
-  points.extend(if cuts.first() == lowest { cuts[1..] } else { cuts })
-  if points[points.size - 1] < highest { points.push(highest) }
+  var points = List<K>()
+  if lowest is some(end) { points.push(end) }
+  points.extend(if lowest is some(end) and cuts.first() == end { cuts[1..] } else { cuts })
+  if highest is some(end) and points.last() != end { points.push(end) }
+  (open, closed_ends) = match (lowest, highest) {
+    (some(_), some(_)) => (Open.neither, 2)
+    (none, some(_)) => (Open.low, 1)
+    (some(_), none) => (Open.high, 1)
+    (none, none) => (Open.both, 0)
+  }
+
   outer: Outer = if excludes_outer {
     :excluded
-  } else if points.size < cuts.size + 2 {
+  } else if points.size < cuts.size + closed_ends {
     :own_bin
   } else {
     :included
   }
 
-  Edges { points, owner, outer }
+  Edges { points, owner, outer, open }
+}
+
+// Whether the ends that are closed are in order, and aren't NaNs.
+fn are_ends<K: Ordered>(lowest: K?, highest: K?, may_be_equal: Bool) -> Bool {
+  if lowest is some(low) and highest is some(high) {
+    return low < high or (may_be_equal and low == high)
+  }
+
+  lowest == lowest and highest == highest
 }
 
 pub fn Edges.bin_count(self) -> Int {
-  claim result == if @outer == :own_bin { @points.size } else { @points.size - 1 }
+  claim result == @points.size - 1 + Int(@is_first_point_a_cut()) + Int(@is_last_point_a_cut())
 
   @cuts().size + 1
 }
@@ -226,36 +271,62 @@ pub fn Edges.place(self, key: K?) -> Place {
     every index in 0..@bin_count() { (result == :bin(index)) == @range(index).has(k) }
   }
 
-  claim if key is some(k) and result is :low { k <= @points[0] }
-  claim if key is some(k) and result is :high { k >= @points[@points.size - 1] }
+  claim if key is some(k) and result is :low { not @open.at_low and k <= @points[0] }
+  claim if key is some(k) and result is :high {
+    not @open.at_high and k >= @points[@points.size - 1]
+  }
 
   value = key else return :missing
   if is_nan(value) { return :missing }
-  if value < @lowest() or (value == @lowest() and not @includes_lowest()) { return :low }
-  if value > @highest() or (value == @highest() and not @includes_highest()) { return :high }
+  if @lowest() is some(end) and (value < end or (value == end and not @includes_lowest())) {
+    return :low
+  }
+
+  if @highest() is some(end) and (value > end or (value == end and not @includes_highest())) {
+    return :high
+  }
+
   :bin(@cuts().partition_point(cut => is_past(value, cut, @owner)))
 }
 
 // The edges that have a bin on both sides.
 internal fn Edges.cuts(self) -> [K] {
-  match (@outer, @owner) {
-    (:own_bin, :above) => @points[1..]
-    (:own_bin, :below) => @points[..@points.size - 1]
-    (:included | :excluded, _) => @points[1..@points.size - 1]
-  }
+  start = if @is_first_point_a_cut() { 0 } else { 1 }
+  end = if @is_last_point_a_cut() { @points.size } else { @points.size - 1 }
+  @points[start..end]
 }
 
-internal fn Edges.lowest(self) -> K { @points[0] }
-internal fn Edges.highest(self) -> K { @points[@points.size - 1] }
-fn Edges.includes_lowest(self) -> Bool { @owner == :above or @outer != :excluded }
-fn Edges.includes_highest(self) -> Bool { @owner == :below or @outer != :excluded }
+fn Edges.is_first_point_a_cut(self) -> Bool {
+  @open.at_low or (@outer == :own_bin and @owner == :below)
+}
 
-// Whether a cut would put these two keys in different bins.
-pub fn is_between<K: Ordered>(cut: K, lower: K, upper: K, owner: Owner) -> Bool {
-  match owner {
-    :above => lower < cut <= upper
-    :below => lower <= cut < upper
-  }
+fn Edges.is_last_point_a_cut(self) -> Bool {
+  @open.at_high or (@outer == :own_bin and @owner == :above)
+}
+
+// Each end is none if it's open.
+internal fn Edges.lowest(self) -> K? {
+  if @open.at_low { none } else { @points[0] }
+}
+
+internal fn Edges.highest(self) -> K? {
+  if @open.at_high { none } else { @points[@points.size - 1] }
+}
+
+fn Edges.includes_lowest(self) -> Bool {
+  not @open.at_low and (@owner == :above or @outer != :excluded)
+}
+
+fn Edges.includes_highest(self) -> Bool {
+  not @open.at_high and (@owner == :below or @outer != :excluded)
+}
+
+// Whether a cut would put these two ends in different bins. An open end is beyond every cut.
+pub fn is_between<K: Ordered>(cut: K, lowest: K?, highest: K?, owner: Owner) -> Bool {
+  if is_nan(cut) { return false }
+  if lowest is some(end) and is_past(end, cut, owner) { return false }
+  if highest is some(end) and not is_past(end, cut, owner) { return false }
+  true
 }
 
 // Whether a key belongs on the upper side of an edge.

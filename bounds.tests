@@ -70,6 +70,50 @@ test "each bin's range shows which edges it owns" {
   expect ranges(Edges.new([0, 18, 65], :below, :own_bin)) == "[0, 0] (0, 18] (18, 65]"
 }
 
+test "an open end adds a bin, and the outer rule has no effect on it" {
+  outer = each(Outer.all)
+  expect ranges(Edges.new([0, 18], :above, outer, :high)) == "[0, 18) [18, ..)"
+  expect ranges(Edges.new([0, 18], :below, outer, :low)) == "(.., 0] (0, 18]"
+  expect ranges(Edges.new([0, 18], :above, outer, :both)) == "(.., 0) [0, 18) [18, ..)"
+  expect ranges(Edges.new([0, 18], :below, outer, :both)) == "(.., 0] (0, 18] (18, ..)"
+}
+
+test "one point is enough with one open end, and the outer rule applies at the closed end" {
+  expect ranges(Edges.new([5], :above, :included, :low)) == "(.., 5]"
+  expect ranges(Edges.new([5], :above, :excluded, :low)) == "(.., 5)"
+  expect ranges(Edges.new([5], :above, :own_bin, :low)) == "(.., 5) [5, 5]"
+  expect ranges(Edges.new([5], :below, :included, :high)) == "[5, ..)"
+  expect ranges(Edges.new([5], :below, :excluded, :high)) == "(5, ..)"
+  expect ranges(Edges.new([5], :below, :own_bin, :high)) == "[5, 5] (5, ..)"
+  outer = each(Outer.all)
+  expect ranges(Edges.new([5, 5], :above, outer, :high)) == "[5, ..)"
+  expect ranges(Edges.new([5, 5], :below, outer, :low)) == "(.., 5]"
+}
+
+test "no point is needed if both ends are open, but a closed end needs one" {
+  (owner, outer) = (each(Owner.all), each(Outer.all))
+  expect ranges(Edges.new([], owner, outer, :both)) == "(.., ..)"
+  expect Edges<Int>.new([], owner, outer, each(:low, :high)) fails :too_few_edges
+}
+
+test "open edges refuse points that are out of order or NaN" {
+  open = each(Open.all)
+  expect Edges<Int>.new([65, 18], open: open) fails :edge_out_of_order(1)
+  expect Edges<F64>.new([F64.nan()], open: open) fails :edge_is_nan(0)
+}
+
+test "an open bin holds an infinity, but no missing key" {
+  edges = Edges<F64>.new([0.0], each(Owner.all), each(Outer.all), :both)
+  expect edges.place(-F64.infinity()) == :bin(0) and edges.place(F64.infinity()) == :bin(1)
+  expect edges.place(none) == :missing and edges.place(F64.nan()) == :missing
+}
+
+test "edges are saved with their open ends" {
+  edges = Edges<Int>.new([18, 65], open: :high)
+  saved = `{"points":[18,65],"owner":"above","outer":"included","open":"high"}`
+  expect json.encode(edges) == saved and json.decode<Edges<Int>>(saved) == edges
+}
+
 test "edges are saved with their boundary rules" {
   edges = Edges<Int>.new([0, 18, 65], :below, :own_bin)
   saved = `{"points":[0,18,65],"owner":"below","outer":"own_bin"}`
@@ -103,6 +147,23 @@ test "under each boundary rule, saved edges are loaded only if they make a bin" 
     + `"}`
   if points == [1.0, 2.0] or (points == [1.0] and outer == :own_bin) {
     expect json.decode<Edges<F64>>(saved) == Edges<F64>.new(points, owner, outer)
+  } else {
+    expect json.decode<Edges<F64>>(saved) fails json.Error { .. }
+  }
+}
+
+test "saved open edges are loaded only if they strictly increase and make a bin" {
+  choices: List<List<F64>> = [[], [1.0], [F64.nan()], [1.0, 2.0], [1.0, 1.0], [2.0, 1.0]]
+  points = choices[each(0..choices.size)]
+  (owner, outer, open) = (each(Owner.all), each(Outer.all), each(Open.low, Open.high, Open.both))
+  saved = json.object()
+    .put("points", points)
+    .put("owner", owner.name)
+    .put("outer", outer.name)
+    .put("open", open.name)
+    .finish()
+  if points == [1.0] or points == [1.0, 2.0] or (points.is_empty() and open == :both) {
+    expect json.decode<Edges<F64>>(saved) == Edges<F64>.new(points, owner, outer, open)
   } else {
     expect json.decode<Edges<F64>>(saved) fails json.Error { .. }
   }

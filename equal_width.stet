@@ -48,12 +48,13 @@ pub fn derive<K: Measure + Ordered + Copy + Owned>(
   }
 
   claim if result is some(edges) {
-    edges.lowest().is_measurable() and edges.highest().is_measurable()
+    edges.lowest() is some(lowest)
+      and lowest.is_measurable()
+      and edges.highest() is some(highest)
+      and highest.is_measurable()
   }
 
-  claim if K.has_steps and result is some(edges) {
-    are_even(edges.lowest(), edges.cuts(), edges.highest(), count, owner)
-  }
+  claim if K.has_steps and result is some(edges) { has_even_cuts(edges, count) }
 
   measurable =
     keys.filter_map(key => if key is some(value) and value.is_measurable() { value } else { none })
@@ -152,6 +153,16 @@ fn whole_cuts(lowest: Int, highest: Int, count: Int, owner: Owner) -> List<Int> 
   prove every i in 1..cuts.size { cuts[i - 1] < cuts[i] }
 
   cuts
+}
+
+// Whether edges are closed, and their cuts divide the range between their ends evenly.
+pub spec fn has_even_cuts<K: Measure + Ordered + Copy + Owned>(
+  edges: Edges<K>,
+  count: Int,
+) -> Bool {
+  edges.lowest() is some(lowest)
+    and edges.highest() is some(highest)
+    and are_even(lowest, edges.cuts(), highest, count, edges.owner)
 }
 
 // Whether cuts divide lowest..=highest into count equal parts, or one for each value if that's

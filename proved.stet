@@ -44,8 +44,8 @@ pub spec fn is_filled<K: Ordered + Copy + Owned>(binned: Binned<Row<K>, K>, min_
   binned.bins.size == 1 or every bin in binned.bins { bin.members.size >= min_size }
 }
 
-spec fn has_key<K: Ordered + Copy + Owned>(rows: [Row<K>], key: K) -> Bool {
-  rows.any(row => row.key == key)
+spec fn has_key<K: Ordered + Copy + Owned>(rows: [Row<K>], key: K?) -> Bool {
+  key is not none and rows.any(row => row.key == key)
 }
 
 spec fn rows_at<K: Ordered + Copy + Owned>(
@@ -122,7 +122,7 @@ fn by_edges<K: Ordered + Copy + Owned>(
   outer: Outer,
   min_size: Int,
 ) -> Binned<Row<K>, K> {
-  claim succeeds == bounds.can_be_edges(points, outer)
+  claim succeeds == bounds.can_be_edges(points, outer, :neither)
   claim if succeeds {
     identical(result, apply(rows, result.edges)) and is_filled(result, min_size)
   }

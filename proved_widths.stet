@@ -23,7 +23,9 @@ fn even_edges<K: Measure + Ordered + Copy + Owned>(
   }
 
   claim if succeeds {
-    result.bin_count() == min(count, result.highest().steps() - result.lowest().steps() + 1)
+    result.lowest() is some(lowest)
+      and result.highest() is some(highest)
+      and result.bin_count() == min(count, highest.steps() - lowest.steps() + 1)
   }
 
   claim if succeeds {
@@ -45,14 +47,9 @@ spec fn lands_exactly<K: Measure + Ordered + Copy + Owned>(
   owner: Owner,
 ) -> Bool {
   :bin(index) = edges.place(key) else return true
-  lowest = edges.lowest().steps()
-  is_in_part(
-    key.steps() - lowest,
-    edges.highest().steps() - lowest,
-    index,
-    edges.bin_count(),
-    owner,
-  )
+  lowest = edges.lowest()?.steps() else return false
+  highest = edges.highest()?.steps() else return false
+  is_in_part(key.steps() - lowest, highest - lowest, index, edges.bin_count(), owner)
 }
 
 // Whether a key is in this one of the equal parts of 0..=span, with nothing rounded.
@@ -90,14 +87,14 @@ proof fn rounding_moves_no_key<K: Measure + Ordered + Copy + Owned>(
   edges: Edges<K>,
   count: Int,
 ) {
-  require equal_width.are_even(edges.lowest(), edges.cuts(), edges.highest(), count, edges.owner)
+  require equal_width.has_even_cuts(edges, count)
 
   claim lands_exactly(key, edges, edges.owner)
 
   // The key is past the cut below its bin and not the one above, and so it is with their fractions.
   bounds.bin_counts_cuts(edges, key)
-  lowest = edges.lowest().steps()
-  span = edges.highest().steps() - lowest
+  lowest = edges.points[0].steps()
+  span = edges.points[edges.points.size - 1].steps() - lowest
   if edges.place(key) is :bin(index) {
     if index > 0 {
       past_both_or_neither(

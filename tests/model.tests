@@ -1,7 +1,7 @@
 // Compares the package with slow, plain versions of its recipes. The proofs say that items land
 // where the edges put them, and these say that the edges are the right ones.
 import time
-import ../bins { Binned, Outer, Owner, Range }
+import ../bins { Binned, Open, Outer, Owner, Range }
 import ../equal_width { Measure }
 
 // There are few keys, so that many are equal.
@@ -226,10 +226,15 @@ test "repair joins the same bins as a plain version, in each call" (
   owner: Owner,
   outer: Outer,
   min_size: MinSize,
+  open: Open,
 ) {
   keys = ints(small_keys) + [0]
   points = (ints(inner) + [-4, 4]).sorted()
-  check_repair(keys, min_size, size => bins.by_edges(keys, key => key, points, owner, outer, size))
+  check_repair(
+    keys,
+    min_size,
+    size => bins.by_edges(keys, key => key, points, owner, outer, size, open),
+  )
   check_repair(keys, min_size, size => bins.by_width(keys, key => key, count, owner, size))
   check_repair(keys, min_size, size => bins.by_count(keys, key => key, count, owner, size))
 }
@@ -248,4 +253,32 @@ test "text keys keep the rules that are proved for numbers" (
     expect bin.members == items.filter(item => item is some(key) and bin.range.has(key))
     expect bin.members.size >= min_size or binned.bins.size == 1
   }
+}
+
+test "an open end gives the same members as a given point beyond every key" (
+  small_keys: List<Small>,
+  first: Small,
+  rest: List<Small>,
+  owner: Owner,
+  outer: Outer,
+  min_size: MinSize,
+) {
+  open = each(Open.low, Open.high, Open.both)
+  (keys, points) = (ints(small_keys), ints(rest + [first]).sorted())
+  var wider = copy points
+  if open != :high { wider.insert(0, -100) }
+  if open != :low { wider.push(100) }
+  is_outer_closed = (owner, open) is (:above, :low) | (:below, :high)
+  closed = bins.by_edges(
+    keys,
+    key => key,
+    wider,
+    owner,
+    if is_outer_closed { outer } else { :included },
+    min_size,
+  )
+  binned = bins.by_edges(keys, key => key, points, owner, outer, min_size, open)
+  expect members(binned) == members(closed)
+  expect binned.low == closed.low and binned.high == closed.high
+  expect binned.edges.points == closed.edges.points.filter(point => point.abs() < 100)
 }
