@@ -46,33 +46,37 @@ pub fn by_edges<T: Copy, K: Ordered + Copy + Owned, E>(
 }
 
 // Cuts items into bins of equal width, from the smallest key to the largest. There are fewer than
-// count bins if the key's type has too few values in that range. An infinite key is low or high.
+// count bins if the key's type has too few values in that range. An open end stretches the
+// outermost bin. An infinite key is low or high, unless its end is open.
 pub fn by_width<T: Copy, K: Measure + Ordered + Copy + Owned, E>(
   items: [T],
   key: fn(T) -> K? fails E,
   count: Int,
   owner: Owner = :above,
   min_size: Int = 0,
+  open: Open = :neither,
 ) -> Binned<T, K> fails Problem | E {
   if count < 1 { fail Problem.count_not_positive(count) }
   keys = items.map(key)
   edges = equal_width.derive(keys, count, owner) else fail Problem.no_keys
-  repair_and_distribute(items, keys, edges, min_size)
+  repair_and_distribute(items, keys, edges.stretched(open), min_size)
 }
 
 // Cuts items into bins that hold about as many each. Equal keys stay together, so there may be
-// fewer than count bins, but none is empty. Each edge is one of the keys.
+// fewer than count bins, but none is empty. Each edge is one of the keys. An open end stretches the
+// outermost bin.
 pub fn by_count<T: Copy, K: Ordered + Copy + Owned, E>(
   items: [T],
   key: fn(T) -> K? fails E,
   count: Int,
   owner: Owner = :above,
   min_size: Int = 0,
+  open: Open = :neither,
 ) -> Binned<T, K> fails Problem | E {
   if count < 1 { fail Problem.count_not_positive(count) }
   keys = items.map(key)
   edges = equal_count.derive(keys, count, owner) else fail Problem.no_keys
-  repair_and_distribute(items, keys, edges, min_size)
+  repair_and_distribute(items, keys, edges.stretched(open), min_size)
 }
 
 // Cuts items at exactly these edges, such as those that an earlier call returned.

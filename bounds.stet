@@ -240,6 +240,19 @@ fn are_ends<K: Ordered>(lowest: K?, highest: K?, may_be_equal: Bool) -> Bool {
   lowest == lowest and highest == highest
 }
 
+// Returns the same bins, with the outermost stretched at each end that's to be open.
+internal fn Edges.stretched(take self, open: Open) -> Edges<K> {
+  require @open == :neither
+
+  claim result.open == open and result.owner == @owner and result.cuts() == @cuts()
+  claim if open == :neither { identical(result, self) }
+
+  if open == :neither { return self }
+  lowest = if open.at_low { none } else { @lowest() }
+  highest = if open.at_high { none } else { @highest() }
+  from_cuts(lowest, @cuts(), highest, @owner, @outer == :excluded)
+}
+
 pub fn Edges.bin_count(self) -> Int {
   claim result == @points.size - 1 + Int(@is_first_point_a_cut()) + Int(@is_last_point_a_cut())
 

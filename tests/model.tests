@@ -235,8 +235,8 @@ test "repair joins the same bins as a plain version, in each call" (
     min_size,
     size => bins.by_edges(keys, key => key, points, owner, outer, size, open),
   )
-  check_repair(keys, min_size, size => bins.by_width(keys, key => key, count, owner, size))
-  check_repair(keys, min_size, size => bins.by_count(keys, key => key, count, owner, size))
+  check_repair(keys, min_size, size => bins.by_width(keys, key => key, count, owner, size, open))
+  check_repair(keys, min_size, size => bins.by_count(keys, key => key, count, owner, size, open))
 }
 
 test "text keys keep the rules that are proved for numbers" (
@@ -244,9 +244,10 @@ test "text keys keep the rules that are proved for numbers" (
   count: Count,
   owner: Owner,
   min_size: MinSize,
+  open: Open,
 ) {
   items = keys + [some("m"), some("m")]
-  binned = bins.by_count(items, item => item, count, owner, min_size)
+  binned = bins.by_count(items, item => item, count, owner, min_size, open)
   expect bins.apply(items, item => item, binned.edges) == binned
   expect binned.missing.size + binned.bins.sum(bin => bin.members.size) == items.size
   for bin in binned.bins {
@@ -281,4 +282,33 @@ test "an open end gives the same members as a given point beyond every key" (
   expect members(binned) == members(closed)
   expect binned.low == closed.low and binned.high == closed.high
   expect binned.edges.points == closed.edges.points.filter(point => point.abs() < 100)
+}
+
+// Takes the outer end off the first range, the last or both.
+fn plain_stretch<K: Ordered + Copy + Owned>(closed: Binned<K, K>, open: Open) -> List<Range<K>> {
+  var ranges = closed.bins.map(bin => bin.range)
+  last = ranges.size - 1
+  if open is :low | :both {
+    ranges[0] = Range { ..ranges[0], from: none, includes_from: false }
+  }
+
+  if open is :high | :both {
+    ranges[last] = Range { ..ranges[last], to: none, includes_to: false }
+  }
+
+  ranges
+}
+
+test "a recipe's open bins are its closed ones, with the outermost stretched" (
+  first: Small,
+  rest: List<Small>,
+  count: Count,
+  owner: Owner,
+  open: Open,
+) {
+  keys = ints(rest + [first])
+  expect bins.by_count(keys, key => key, count, owner, open: open).bins.map(bin => bin.range)
+    == plain_stretch(bins.by_count(keys, key => key, count, owner), open)
+  expect bins.by_width(keys, key => key, count, owner, open: open).bins.map(bin => bin.range)
+    == plain_stretch(bins.by_width(keys, key => key, count, owner), open)
 }

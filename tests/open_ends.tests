@@ -1,6 +1,6 @@
 // Bins with open ends, as a program that imports the package would make and report them.
 import json
-import ../bins { Binned, Edges, Outer, Problem }
+import ../bins { Binned, Edges, Open, Outer, Owner, Problem }
 
 // Lists each bin's label and members, and then any low and high items.
 fn report<K: Ordered + Copy + Owned + Shown>(binned: Binned<K, K>) -> Text {
@@ -70,4 +70,43 @@ test "edges that were saved before ends could be open load as closed" {
   edges = json.decode<Edges<Int>>(`{"points":[0,18,65],"owner":"above","outer":"included"}`)
   expect report(bins.apply([-1, 65, 66], n => n, edges))
     == "0 to under 18 []; 18 to 65 [65]; low [-1]; high [66]"
+}
+
+test "equal counts stretch their outermost bins, and later keys land in them" {
+  binned = bins.by_count([10, 20, 30, 40, 50, 60, 70, 80], n => n, 4, open: :both)
+  expect report(binned)
+    == "under 30 [10, 20]; 30 to under 50 [30, 40]; 50 to under 70 [50, 60]; 70 and over [70, 80]"
+  expect binned.edges.points == [30, 50, 70]
+  expect report(bins.apply([1, 900], n => n, reloaded(binned.edges)))
+    == "under 30 [1]; 30 to under 50 []; 50 to under 70 []; 70 and over [900]"
+}
+
+test "a bin of a single value is stretched if its end is open" {
+  keys = [1, 2, 5, 5, 5, 5]
+  expect report(bins.by_count(keys, n => n, 2, open: :high))
+    == "1 to under 5 [1, 2]; 5 and over [5, 5, 5, 5]"
+  binned = bins.by_count(keys, n => n, 2, open: :low)
+  expect report(binned) == "under 5 [1, 2]; 5 [5, 5, 5, 5]" and binned.edges.place(6) == :high
+}
+
+test "the one bin of identical keys is stretched, and still holds them" {
+  owner = each(Owner.all)
+  expect report(bins.by_count([7, 7], n => n, 3, owner, open: :low)) == "7 and under [7, 7]"
+  expect report(bins.by_count([7, 7], n => n, 3, owner, open: :high)) == "7 and over [7, 7]"
+  expect report(bins.by_width([7, 7], n => n, 3, owner, open: :both)) == "any [7, 7]"
+}
+
+test "an infinity in an open bin counts toward its size" {
+  keys = [-F64.infinity(), 0.0, 0.25, 1.0, F64.infinity(), F64.nan()]
+  binned = bins.by_width(keys, x => x, 2, min_size: 2, open: :high)
+  expect binned.bins.map(bin => bin.range.label()) == ["0 to under 0.5", "0.5 and over"]
+  expect binned.bins[0].members == [0.0, 0.25] and binned.bins[1].members == [1.0, F64.infinity()]
+  expect binned.low == [-F64.infinity()] and binned.high.is_empty()
+  expect binned.missing.size == 1 and binned.missing[0].is_nan()
+}
+
+test "a recipe needs a key to derive from, whichever ends are open" {
+  open = each(Open.all)
+  expect bins.by_count([F64.nan()], x => x, 1, open: open) fails Problem.no_keys
+  expect bins.by_width([F64.infinity()], x => x, 1, open: open) fails Problem.no_keys
 }

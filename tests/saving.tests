@@ -1,7 +1,7 @@
 // Edges of each type of key are saved as JSON and loaded, as a program that imports them would.
 import json { Json }
 import time
-import ../bins { Binned, Edges, Owner }
+import ../bins { Binned, Edges, Open, Owner }
 import ../equal_width { Measure }
 
 type Count = Int where 1 <= it <= 20
@@ -19,8 +19,10 @@ fn check_both_recipes<K: Json + Measure + Ordered + Copy + Owned>(
   count: Int,
   owner: Owner,
 ) {
-  check_reloading(keys, bins.by_width(keys, key => key, count, owner))
-  check_reloading(keys, bins.by_count(keys, key => key, count, owner))
+  for open in Open.all {
+    check_reloading(keys, bins.by_width(keys, key => key, count, owner, open: open))
+    check_reloading(keys, bins.by_count(keys, key => key, count, owner, open: open))
+  }
 }
 
 test "the edges of durations are saved in the unit that the key names, to the microsecond" {
@@ -71,7 +73,9 @@ test "loaded edges give the same bins of moments" (
 }
 
 test "loaded edges give the same bins of text" (keys: [Text; 3], count: Count, owner: Owner) {
-  check_reloading(keys, bins.by_count(keys, key => key, count, owner))
+  for open in Open.all {
+    check_reloading(keys, bins.by_count(keys, key => key, count, owner, open: open))
+  }
 }
 
 test "edges at the ends of their types are loaded exactly" {
