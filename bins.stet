@@ -48,6 +48,9 @@ pub fn by_edges<T: Copy, K: Ordered + Copy + Owned, E>(
 // Cuts items into bins of equal width, from the smallest key to the largest. There are fewer than
 // count bins if the key's type has too few values in that range. An open end stretches the
 // outermost bin. An infinite key is low or high, unless its end is open.
+//
+// At each open end, the edges are derived without the most extreme finite keys, as many as
+// `outliers`. Their items still land in the open bin.
 pub fn by_width<T: Copy, K: Measure + Ordered + Copy + Owned, E>(
   items: [T],
   key: fn(T) -> K? fails E,
@@ -55,10 +58,16 @@ pub fn by_width<T: Copy, K: Measure + Ordered + Copy + Owned, E>(
   owner: Owner = :above,
   min_size: Int = 0,
   open: Open = :neither,
+  outliers: Int = 0,
 ) -> Binned<T, K> fails Problem | E {
   if count < 1 { fail Problem.count_not_positive(count) }
+  if outliers < 0 { fail Problem.outliers_negative(outliers) }
+  if outliers > 0 and open == :neither { fail Problem.outliers_without_open_end }
   keys = items.map(key)
-  edges = equal_width.derive(keys, count, owner) else fail Problem.no_keys
+  low_outliers = if open.at_low { outliers } else { 0 }
+  high_outliers = if open.at_high { outliers } else { 0 }
+  edges =
+    equal_width.derive(keys, count, owner, low_outliers, high_outliers) else fail Problem.no_keys
   repair_and_distribute(items, keys, edges.stretched(open), min_size)
 }
 

@@ -75,6 +75,8 @@ pub type Problem =
   | edge_out_of_order(index: Int)
   | count_not_positive(count: Int)
   | no_keys
+  | outliers_negative(outliers: Int)
+  | outliers_without_open_end
 
 Problem is Shown {
   fn text(self) -> Text {
@@ -84,6 +86,8 @@ Problem is Shown {
       :edge_out_of_order(index) => "the edge at index {index} is less than the one before it"
       :count_not_positive(count) => "the number of bins must be at least 1, not {count}"
       :no_keys => "there are no keys to derive edges from"
+      :outliers_negative(outliers) => "the number of outliers must be at least 0, not {outliers}"
+      :outliers_without_open_end => "outliers need an open end, but neither end is open"
     }
   }
 }

@@ -1,4 +1,4 @@
-// Derives edges that are evenly spaced from the smallest key to the largest.
+// Derives edges that are evenly spaced from the smallest key to the largest, apart from outliers.
 
 import time
 import ./bounds { Edges, Owner }
@@ -27,20 +27,26 @@ pub trait Measure: Ordered {
   else "Equal widths need an Int, an F64, a Decimal, a Duration or a Moment, so convert the key."
 }
 
-// Returns none if no key is measurable.
+// Returns none if no measurable key is left once that many are ignored at each end.
 pub fn derive<K: Measure + Ordered + Copy + Owned>(
   keys: [K?],
   count: Int,
   owner: Owner,
+  low_outliers: Int,
+  high_outliers: Int,
 ) -> Edges<K>? {
-  require count >= 1
+  require count >= 1, low_outliers >= 0, high_outliers >= 0
 
-  claim (result is none) == keys.all(key => not (key is some(value) and value.is_measurable()))
+  claim (result is none)
+    == (keys.count(key => key is some(value) and value.is_measurable())
+      <= low_outliers + high_outliers)
   claim if result is some(edges) { edges.bin_count() <= count }
   claim if result is some(edges) {
-    every key in keys {
-      if key is some(value) and value.is_measurable() { edges.place(key) is :bin(_) }
-    }
+    edges.lowest() is some(lowest) and is_nth_lowest(lowest, low_outliers, measurable(keys))
+  }
+
+  claim if result is some(edges) {
+    edges.highest() is some(highest) and is_nth_highest(highest, high_outliers, measurable(keys))
   }
 
   claim if result is some(edges) {
@@ -56,11 +62,38 @@ pub fn derive<K: Measure + Ordered + Copy + Owned>(
 
   claim if K.has_steps and result is some(edges) { has_even_cuts(edges, count) }
 
-  measurable =
+  values =
     keys.filter_map(key => if key is some(value) and value.is_measurable() { value } else { none })
-  lowest = try measurable.min()
-  highest = try measurable.max()
+  (lowest, highest) = try ends_without_outliers(values, low_outliers, high_outliers)
   bounds.spanning(lowest, lowest.even_cuts(highest, count, owner), highest, owner)
+}
+
+// Returns the least and the greatest of the values that are left, if any are.
+fn ends_without_outliers<K: Ordered + Copy + Owned>(
+  take values: List<K>,
+  low_outliers: Int,
+  high_outliers: Int,
+) -> (K, K)? {
+  require low_outliers >= 0, high_outliers >= 0
+
+  // Most calls have no outliers, and needn't pay for a sort.
+  if low_outliers == 0 and high_outliers == 0 { return (try values.min(), try values.max()) }
+  if values.size - low_outliers <= high_outliers { return none }
+  values.sort()
+  (values[low_outliers], values[values.size - 1 - high_outliers])
+}
+
+pub spec fn measurable<K: Measure + Copy>(keys: [K?]) -> [K] {
+  keys.filter_map(key => if key is some(value) and value.is_measurable() { value } else { none })
+}
+
+// Whether this is the lowest value once n are ignored, counting repeats one by one.
+pub spec fn is_nth_lowest<K: Ordered>(value: K, n: Int, values: [K]) -> Bool {
+  values.count(other => other < value) <= n < values.count(other => other <= value)
+}
+
+pub spec fn is_nth_highest<K: Ordered>(value: K, n: Int, values: [K]) -> Bool {
+  values.count(other => other > value) <= n < values.count(other => other >= value)
 }
 
 pub Int is Measure {

@@ -312,3 +312,40 @@ test "a recipe's open bins are its closed ones, with the outermost stretched" (
   expect bins.by_width(keys, key => key, count, owner, open: open).bins.map(bin => bin.range)
     == plain_stretch(bins.by_width(keys, key => key, count, owner), open)
 }
+
+test "outliers give the edges that the other keys would, and then count in repair" (
+  small_keys: List<Small>,
+  count: Count,
+  owner: Owner,
+  min_size: MinSize,
+) {
+  (open, outliers) = (each(Open.low, Open.high, Open.both), each(0..=3))
+  keys = ints(small_keys)
+  var kept = copy keys
+  for _ in 0..outliers {
+    if open != :high and kept.find_min_by(key => key) is some(at) { _ = kept.remove(at) }
+    if open != :low and kept.find_max_by(key => key) is some(at) { _ = kept.remove(at) }
+  }
+
+  if kept.is_empty() {
+    expect bins.by_width(
+      keys,
+      key => key,
+      count,
+      owner,
+      min_size,
+      open,
+      outliers,
+    ) fails bins.Problem.no_keys
+    return
+  }
+
+  edges = bins.by_width(kept, key => key, count, owner, open: open).edges
+  expect bins.by_width(keys, key => key, count, owner, 0, open, outliers)
+    == bins.apply(keys, key => key, edges)
+  check_repair(
+    keys,
+    min_size,
+    size => bins.by_width(keys, key => key, count, owner, size, open, outliers),
+  )
+}
