@@ -109,6 +109,12 @@ fn repair_and_distribute<T: Copy, K: Ordered + Copy + Owned>(
   claim result.bins.size <= edges.bin_count()
   claim repair.only_lacks_inner_edges(result.edges, edges)
   claim if min_size <= 0 { identical(result.edges, edges) }
+  claim if every index in 0..edges.bin_count() {
+    keys.any(key => edges.place(key) == :bin(index))
+  } {
+    result.bins.all(bin => not bin.members.is_empty())
+  }
+
   claim every key in keys {
     if edges.place(key) is :bin(_) {
       result.edges.place(key) is :bin(_)

@@ -250,6 +250,18 @@ internal fn Edges.stretched(take self, open: Open) -> Edges<K> {
 
   claim result.open == open and result.owner == @owner and result.cuts() == @cuts()
   claim if open == :neither { identical(result, self) }
+  claim result.lowest() == if open.at_low { none } else { @lowest() }
+  claim result.highest() == if open.at_high { none } else { @highest() }
+  claim every point in result.points { @points.has(point) }
+
+  // Only the keys that were beyond an end that's now open have moved.
+  claim every key: K? {
+    match @place(key) {
+      :low if open.at_low => result.place(key) == :bin(0)
+      :high if open.at_high => result.place(key) == :bin(@bin_count() - 1)
+      else => result.place(key) == @place(key)
+    }
+  }
 
   if open == :neither { return self }
   lowest = if open.at_low { none } else { @lowest() }

@@ -12,8 +12,11 @@ pub fn derive<K: Ordered + Copy + Owned>(keys: [K?], count: Int, owner: Owner) -
     every key in keys { edges.place(key) is :bin(_) | :missing }
   }
 
-  claim if result is some(edges) { edges.owner == owner }
+  claim if result is some(edges) { edges.owner == owner and edges.open == :neither }
   claim if result is some(edges) { edges.points.all(point => keys.has(point)) }
+  claim if result is some(edges) {
+    every index in 0..edges.bin_count() { keys.any(key => edges.place(key) == :bin(index)) }
+  }
 
   var sorted = keys.filter_map(key => if key is some(value) and not bounds.is_nan(value) {
     value
@@ -27,7 +30,15 @@ pub fn derive<K: Ordered + Copy + Owned>(keys: [K?], count: Int, owner: Owner) -
   // The cut at a gap is the key on the side that owns it, so both owners give the same members.
   cuts = chosen_gaps(sorted, count)
     .map(gap => if owner == :above { sorted[gap] } else { sorted[gap - 1] })
-  bounds.spanning(sorted[0], cuts, sorted[sorted.size - 1], owner)
+  spanned = bounds.spanning(sorted[0], cuts, sorted[sorted.size - 1], owner)
+  prove every point in spanned.points { keys.has(point) }
+  prove every index in 0..spanned.bin_count() {
+    keys.any(key => spanned.place(key) == :bin(index))
+  } by {
+    bin_owns_a_key(keys, spanned, index)
+  }
+
+  spanned
 }
 
 // A gap is a position where the sorted keys change, and only there can they be cut. This returns
@@ -56,4 +67,16 @@ fn nearest(gaps: [Int], numerator: i128, denominator: Int) -> Int {
     i => (i128(gaps[i]) + gaps[i + 1]) * denominator < 2 * numerator
   )
   gaps[index]
+}
+
+// Each closed bin owns one of the points, so if they're all keys then no bin is empty.
+proof fn bin_owns_a_key<K: Ordered + Copy + Owned>(keys: [K?], edges: Edges<K>, index: Int) {
+  require edges.open == :neither
+  require 0 <= index < edges.bin_count(), every point in edges.points { keys.has(point) }
+
+  claim keys.any(key => edges.place(key) == :bin(index))
+
+  point =
+    edges.points[if edges.owner == :below and edges.outer != :own_bin { index + 1 } else { index }]
+  prove edges.range(index).has(point)
 }

@@ -41,6 +41,18 @@ pub fn derive<K: Measure + Ordered + Copy + Owned>(
     == (keys.count(key => key is some(value) and value.is_measurable())
       <= low_outliers + high_outliers)
   claim if result is some(edges) { edges.bin_count() <= count }
+
+  // A key can only be beyond an end if it's one of that end's outliers.
+  claim if result is some(edges) {
+    every key in keys {
+      if key is some(value) and value.is_measurable() {
+        edges.place(key) is :bin(_)
+          or (edges.place(key) is :low and low_outliers > 0)
+          or (edges.place(key) is :high and high_outliers > 0)
+      }
+    }
+  }
+
   claim if result is some(edges) {
     edges.lowest() is some(lowest) and is_nth_lowest(lowest, low_outliers, measurable(keys))
   }
@@ -74,12 +86,22 @@ fn ends_without_outliers<K: Ordered + Copy + Owned>(
   low_outliers: Int,
   high_outliers: Int,
 ) -> (K, K)? {
-  require low_outliers >= 0, high_outliers >= 0
+  require low_outliers >= 0, high_outliers >= 0, every value in values { value == value }
+
+  claim (result is none) == ((old values).size <= low_outliers + high_outliers)
+  claim if result is some((lowest, highest)) {
+    lowest <= highest and (old values).has(lowest) and (old values).has(highest)
+  }
+
+  claim if result is some((lowest, _)) { is_nth_lowest(lowest, low_outliers, old values) }
+  claim if result is some((_, highest)) { is_nth_highest(highest, high_outliers, old values) }
 
   // Most calls have no outliers, and needn't pay for a sort.
   if low_outliers == 0 and high_outliers == 0 { return (try values.min(), try values.max()) }
   if values.size - low_outliers <= high_outliers { return none }
   values.sort()
+  proof position_is_rank(values, low_outliers)
+  proof position_is_rank(values, values.size - 1 - high_outliers)
   (values[low_outliers], values[values.size - 1 - high_outliers])
 }
 
@@ -94,6 +116,22 @@ pub spec fn is_nth_lowest<K: Ordered>(value: K, n: Int, values: [K]) -> Bool {
 
 pub spec fn is_nth_highest<K: Ordered>(value: K, n: Int, values: [K]) -> Bool {
   values.count(other => other > value) <= n < values.count(other => other >= value)
+}
+
+proof fn position_is_rank<K: Ordered + Copy + Owned>(sorted: [K], at: Int) {
+  require 0 <= at < sorted.size
+  require every i in 0..sorted.size {
+    every j in 0..=i { sorted[j] <= sorted[i] }
+  }
+
+  claim is_nth_lowest(sorted[at], at, sorted)
+  claim is_nth_highest(sorted[at], sorted.size - 1 - at, sorted)
+
+  value = sorted[at]
+  prove sorted[at..].count(other => other < value) == 0
+  prove sorted[..at + 1].count(other => other <= value) == at + 1
+  prove sorted[..at + 1].count(other => other > value) == 0
+  prove sorted[at..].count(other => other >= value) == sorted.size - at
 }
 
 pub Int is Measure {

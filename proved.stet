@@ -56,17 +56,28 @@ spec fn rows_at<K: Ordered + Copy + Owned>(
   rows.filter(row => edges.place(row.key) == place)
 }
 
-// README.md's table of boundary rules. It reads only the points, the owner and the outer rule, and
-// so shares no helper with the code.
+// README.md's table of boundary rules, and what an open end adds to it. It reads only the fields of
+// the edges, and so shares no helper with the code.
 fn place_of<K: Ordered + Copy + Owned>(key: K, edges: Edges<K>) -> Place {
   spec points = edges.points
   spec last = edges.points.size - 1
+  spec open_low = edges.open is :low | :both
+  spec open_high = edges.open is :high | :both
 
-  // The bin between the first two points is the first, unless the lowest point has its own.
-  spec start = if edges.owner == :below and edges.outer == :own_bin { 1 } else { 0 }
+  // The bin between the first two points is the first, unless there's an open one below it or the
+  // lowest point has its own.
+  spec start = if open_low or (edges.owner == :below and edges.outer == :own_bin) { 1 } else { 0 }
 
-  claim if key < points[0] { result is :low }
-  claim if key > points[last] { result is :high }
+  claim not (open_low and result is :low) and not (open_high and result is :high)
+  claim if points.is_empty() and key == key { result == :bin(0) }
+  claim if last >= 0 and key < points[0] {
+    if open_low { result == :bin(0) } else { result is :low }
+  }
+
+  claim if last >= 0 and key > points[last] {
+    if open_high { result == :bin(start + last) } else { result is :high }
+  }
+
   claim every i in 0..last {
     if points[i] < key < points[i + 1] { result == :bin(start + i) }
   }
@@ -75,16 +86,16 @@ fn place_of<K: Ordered + Copy + Owned>(key: K, edges: Edges<K>) -> Place {
     if key == points[if edges.owner == :above { i } else { i + 1 }] { result == :bin(start + i) }
   }
 
-  claim if edges.owner == :above and key == points[last] {
+  claim if edges.owner == :above and last >= 0 and key == points[last] {
     match edges.outer {
-      :included => result == :bin(last - 1)
-      :excluded => result is :high
-      :own_bin => result == :bin(last)
+      :included if not open_high => result == :bin(start + last - 1)
+      :excluded if not open_high => result is :high
+      else => result == :bin(start + last)
     }
   }
 
-  claim if edges.owner == :below and key == points[0] {
-    if edges.outer == :excluded { result is :low } else { result == :bin(0) }
+  claim if edges.owner == :below and last >= 0 and key == points[0] {
+    if edges.outer == :excluded and not open_low { result is :low } else { result == :bin(0) }
   }
 
   edges.place(key)
@@ -166,12 +177,6 @@ fn by_count<K: Ordered + Copy + Owned>(
   binned = bins.by_count(rows, row => row.key, count, owner, min_size)
   prove every row in rows { binned.edges.place(row.key) is :bin(_) | :missing }
 
-  prove every index in 0..binned.edges.bin_count() {
-    rows.any(row => binned.edges.place(row.key) == :bin(index))
-  } by {
-    bin_owns_a_key(rows, binned.edges, index)
-  }
-
   binned
 }
 
@@ -243,17 +248,6 @@ pub fn choose_floats(
 pub proof fn only_infinities_and_nan_have_no_measure(whole: Int, float: F64) {
   claim whole.is_measurable()
   claim float.is_measurable() == (-F64.infinity() < float < F64.infinity())
-}
-
-// Each bin owns one of the points, so if they're all keys then no bin is empty.
-proof fn bin_owns_a_key<K: Ordered + Copy + Owned>(rows: [Row<K>], edges: Edges<K>, index: Int) {
-  require 0 <= index < edges.bin_count(), every point in edges.points { has_key(rows, point) }
-
-  claim rows.any(row => edges.place(row.key) == :bin(index))
-
-  point =
-    edges.points[if edges.owner == :below and edges.outer != :own_bin { index + 1 } else { index }]
-  prove edges.range(index).has(point)
 }
 
 proof fn items_are_rows<K: Ordered + Copy + Owned>(
