@@ -4,7 +4,7 @@
 part proved_widths
 
 import time
-import ./bins { Binned, Edges, Outer, Owner, Place }
+import ./bins { Binned, Edges, Open, Outer, Owner, Place }
 import ./bounds
 import ./equal_width { Measure }
 
@@ -44,6 +44,22 @@ pub spec fn is_filled<K: Ordered + Copy + Owned>(binned: Binned<Row<K>, K>, min_
   binned.bins.size == 1 or every bin in binned.bins { bin.members.size >= min_size }
 }
 
+pub spec fn opens_low(open: Open) -> Bool { open is :low | :both }
+
+pub spec fn opens_high(open: Open) -> Bool { open is :high | :both }
+
+// The edges are open at just these ends. There, the outermost range has no end, and no item is left
+// outside it.
+pub spec fn is_open_at<K: Ordered + Copy + Owned>(binned: Binned<Row<K>, K>, open: Open) -> Bool {
+  binned.edges.open == open
+    and binned.bins.first() is some(first)
+    and binned.bins.last() is some(last)
+    and (first.range.from is none) == opens_low(open)
+    and (last.range.to is none) == opens_high(open)
+    and (binned.low.is_empty() or not opens_low(open))
+    and (binned.high.is_empty() or not opens_high(open))
+}
+
 spec fn has_key<K: Ordered + Copy + Owned>(rows: [Row<K>], key: K?) -> Bool {
   key is not none and rows.any(row => row.key == key)
 }
@@ -61,8 +77,8 @@ spec fn rows_at<K: Ordered + Copy + Owned>(
 fn place_of<K: Ordered + Copy + Owned>(key: K, edges: Edges<K>) -> Place {
   spec points = edges.points
   spec last = edges.points.size - 1
-  spec open_low = edges.open is :low | :both
-  spec open_high = edges.open is :high | :both
+  spec open_low = opens_low(edges.open)
+  spec open_high = opens_high(edges.open)
 
   // The bin between the first two points is the first, unless there's an open one below it or the
   // lowest point has its own.
@@ -103,7 +119,7 @@ fn place_of<K: Ordered + Copy + Owned>(key: K, edges: Edges<K>) -> Place {
 
 fn apply<K: Ordered + Copy + Owned>(rows: [Row<K>], edges: Edges<K>) -> Binned<Row<K>, K> {
   claim is_partition(result, rows) and matches_ranges(result, rows)
-  claim identical(result.edges, edges)
+  claim identical(result.edges, edges) and is_open_at(result, edges.open)
 
   binned = bins.apply(rows, row => row.key, edges)
   prove every place: Place {
@@ -132,27 +148,24 @@ fn by_edges<K: Ordered + Copy + Owned>(
   owner: Owner,
   outer: Outer,
   min_size: Int,
+  open: Open,
 ) -> Binned<Row<K>, K> {
-  claim succeeds == bounds.can_be_edges(points, outer, :neither)
+  claim succeeds == bounds.can_be_edges(points, outer, open)
   claim if succeeds {
     identical(result, apply(rows, result.edges)) and is_filled(result, min_size)
   }
 
-  // The edges are the caller's. Only repair may leave one out, and never the first or the last.
+  // The edges are the caller's. Only repair may leave one out, and never a closed end.
   claim if succeeds { result.edges.points.all(point => points.has(point)) }
-  claim if succeeds {
-    result.edges.points.first() == points.first() and result.edges.points.last() == points.last()
-  }
-
-  claim if succeeds {
-    result.edges.owner == owner and (result.edges.outer == :excluded) == (outer == :excluded)
-  }
-
+  claim if succeeds and not opens_low(open) { result.edges.points.first() == points.first() }
+  claim if succeeds and not opens_high(open) { result.edges.points.last() == points.last() }
+  claim if succeeds { result.edges.owner == owner and result.edges.open == open }
+  claim if succeeds { (result.edges.outer == :excluded) == (outer == :excluded) }
   claim if succeeds and min_size <= 0 {
     result.edges.outer == outer and points.all(point => result.edges.points.has(point))
   }
 
-  bins.by_edges(rows, row => row.key, points, owner, outer, min_size)
+  bins.by_edges(rows, row => row.key, points, owner, outer, min_size, open)
 }
 
 fn by_count<K: Ordered + Copy + Owned>(
@@ -160,6 +173,7 @@ fn by_count<K: Ordered + Copy + Owned>(
   count: Int,
   owner: Owner,
   min_size: Int,
+  open: Open,
 ) -> Binned<Row<K>, K> {
   claim fails == (count < 1 or not rows.any(row => row.key is some(key) and key == key))
   claim if succeeds {
@@ -170,12 +184,16 @@ fn by_count<K: Ordered + Copy + Owned>(
     result.bins.size <= count and result.low.is_empty() and result.high.is_empty()
   }
 
-  claim if succeeds { result.edges.owner == owner }
+  claim if succeeds { result.edges.owner == owner and result.edges.open == open }
   claim if succeeds { result.edges.points.all(point => has_key(rows, point)) }
   claim if succeeds { result.bins.all(bin => not bin.members.is_empty()) }
 
-  binned = bins.by_count(rows, row => row.key, count, owner, min_size)
+  binned = bins.by_count(rows, row => row.key, count, owner, min_size, open)
   prove every row in rows { binned.edges.place(row.key) is :bin(_) | :missing }
+  prove is_partition(apply(rows, binned.edges), rows)
+  prove identical(binned, apply(rows, binned.edges))
+  prove identical(binned.low, rows_at(:low, rows, binned.edges))
+  prove identical(binned.high, rows_at(:high, rows, binned.edges))
 
   binned
 }
@@ -185,29 +203,49 @@ fn by_width<K: Measure + Ordered + Copy + Owned>(
   count: Int,
   owner: Owner,
   min_size: Int,
+  open: Open,
+  outliers: Int,
 ) -> Binned<Row<K>, K> {
-  claim fails == (count < 1 or not rows.any(row => row.key is some(key) and key.is_measurable()))
+  spec finite = rows.count(row => row.key is some(key) and key.is_measurable())
+  spec ignored = (if opens_low(open) { outliers } else { 0 })
+    + if opens_high(open) { outliers } else { 0 }
+
+  claim fails
+    == (count < 1 or outliers < 0 or (outliers > 0 and open == :neither) or finite <= ignored)
   claim if succeeds {
     identical(result, apply(rows, result.edges)) and is_filled(result, min_size)
   }
 
-  claim if succeeds { result.bins.size <= count and result.edges.owner == owner }
-  claim if succeeds {
-    has_key(rows, result.edges.lowest()) and has_key(rows, result.edges.highest())
-  }
+  claim if succeeds { result.bins.size <= count }
+  claim if succeeds { result.edges.owner == owner and result.edges.open == open }
+  claim if succeeds and not opens_low(open) { has_key(rows, result.edges.lowest()) }
+  claim if succeeds and not opens_high(open) { has_key(rows, result.edges.highest()) }
 
-  // An infinite key doesn't stretch the bins to reach it.
-  claim if succeeds {
+  // An infinite key doesn't stretch a closed end to reach it.
+  claim if succeeds and result.edges.lowest() is some(end) { end.is_measurable() }
+  claim if succeeds and result.edges.highest() is some(end) { end.is_measurable() }
+  claim if succeeds and open == :neither {
     every row in rows {
       if row.key is some(key) and not key.is_measurable() { result.edges.place(key) is not :bin(_) }
     }
   }
 
+  // Every finite key is in a bin, even if it's an outlier.
   claim if succeeds {
     every row in result.low + result.high { row.key is some(key) and not key.is_measurable() }
   }
 
-  bins.by_width(rows, row => row.key, count, owner, min_size)
+  binned = bins.by_width(rows, row => row.key, count, owner, min_size, open, outliers)
+  prove every row in rows {
+    if row.key is some(key) and key.is_measurable() { binned.edges.place(row.key) is :bin(_) }
+  }
+
+  prove is_partition(apply(rows, binned.edges), rows)
+  prove identical(binned, apply(rows, binned.edges))
+  prove identical(binned.low, rows_at(:low, rows, binned.edges))
+  prove identical(binned.high, rows_at(:high, rows, binned.edges))
+
+  binned
 }
 
 pub fn choose_ints(
@@ -217,14 +255,15 @@ pub fn choose_ints(
   points: [Int],
   count: Int,
   min_size: Int,
+  outliers: Int,
 ) {
   claim never panics
 
   _ = place_of(key, edges)
   _ = apply(rows, edges)
-  _ = by_edges(rows, points, edges.owner, edges.outer, min_size)
-  _ = by_count(rows, count, edges.owner, min_size)
-  _ = by_width(rows, count, edges.owner, min_size)
+  _ = by_edges(rows, points, edges.owner, edges.outer, min_size, edges.open)
+  _ = by_count(rows, count, edges.owner, min_size, edges.open)
+  _ = by_width(rows, count, edges.owner, min_size, edges.open, outliers)
 }
 
 pub fn choose_floats(
@@ -234,14 +273,15 @@ pub fn choose_floats(
   points: [F64],
   count: Int,
   min_size: Int,
+  outliers: Int,
 ) {
   claim never panics
 
   _ = place_of(key, edges)
   _ = apply(rows, edges)
-  _ = by_edges(rows, points, edges.owner, edges.outer, min_size)
-  _ = by_count(rows, count, edges.owner, min_size)
-  _ = by_width(rows, count, edges.owner, min_size)
+  _ = by_edges(rows, points, edges.owner, edges.outer, min_size, edges.open)
+  _ = by_count(rows, count, edges.owner, min_size, edges.open)
+  _ = by_width(rows, count, edges.owner, min_size, edges.open, outliers)
 }
 
 // The claims on by_width call this, so here's what it means.
