@@ -126,12 +126,6 @@ proof fn position_is_rank<K: Ordered + Copy + Owned>(sorted: [K], at: Int) {
 
   claim is_nth_lowest(sorted[at], at, sorted)
   claim is_nth_highest(sorted[at], sorted.size - 1 - at, sorted)
-
-  value = sorted[at]
-  prove sorted[at..].count(other => other < value) == 0
-  prove sorted[..at + 1].count(other => other <= value) == at + 1
-  prove sorted[..at + 1].count(other => other > value) == 0
-  prove sorted[at..].count(other => other >= value) == sorted.size - at
 }
 
 pub Int is Measure {

@@ -240,7 +240,6 @@ fn by_width<K: Measure + Ordered + Copy + Owned>(
     if row.key is some(key) and key.is_measurable() { binned.edges.place(row.key) is :bin(_) }
   }
 
-  prove is_partition(apply(rows, binned.edges), rows)
   prove identical(binned, apply(rows, binned.edges))
   prove identical(binned.low, rows_at(:low, rows, binned.edges))
   prove identical(binned.high, rows_at(:high, rows, binned.edges))

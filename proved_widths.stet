@@ -121,14 +121,7 @@ proof fn all_are_measurable<K: Measure + Ordered + Copy + Owned>(rows: [Row<K>])
 
   claim identical(equal_width.measurable(rows.map(row => row.key)), rows.filter_map(row => row.key))
 
-  if not rows.is_empty() {
-    before = rows[..rows.size - 1]
-    all_are_measurable(before)
-    prove identical(
-      rows.map(row => row.key),
-      before.map(row => row.key) + [rows[rows.size - 1].key],
-    )
-  }
+  if not rows.is_empty() { all_are_measurable(rows[..rows.size - 1]) }
 }
 
 proof fn rounding_moves_no_key<K: Measure + Ordered + Copy + Owned>(
@@ -146,11 +139,12 @@ proof fn rounding_moves_no_key<K: Measure + Ordered + Copy + Owned>(
 
   claim lands_exactly(key, divided, divided.edges.owner)
 
-  // The key is past the cut below its bin and not the one above, and so it is with their fractions.
   edges = divided.edges
-  bounds.bin_counts_cuts(edges, key)
   lowest = divided.lowest.steps()
   span = divided.highest.steps() - lowest
+
+  // The key is past the cut below its bin and not the one above, and so it is with their fractions.
+  bounds.bin_counts_cuts(edges, key)
   if edges.place(key) is :bin(index) {
     if index > 0 {
       past_both_or_neither(

@@ -115,25 +115,12 @@ fn join_groups<K: Ordered + Copy + Owned>(edges: Edges<K>, breaks: [Int]) -> Edg
   }
 
   cuts = List.filled_by(breaks.size - 2, i => edges.cuts()[breaks[i + 1] - 1])
-  prove every i, cut in cuts { cut == edges.cuts()[breaks[i + 1] - 1] }
-  prove every cut in edges.cuts() {
-    bounds.is_between(cut, edges.lowest(), edges.highest(), edges.owner)
-  }
-
-  prove every cut in cuts {
-    bounds.is_between(cut, edges.lowest(), edges.highest(), edges.owner)
-  }
-
   joined =
     bounds.from_cuts(edges.lowest(), cuts, edges.highest(), edges.owner, edges.outer == :excluded)
   prove every key: K? {
     if joined.place(key) is :bin(group) { is_in_bins(edges, key, breaks[group], breaks[group + 1]) }
   } by {
     stays_in_group(edges, joined, breaks, key)
-  }
-
-  prove every i in 0..breaks.size {
-    every j in 0..i { breaks[j] < breaks[i] }
   }
 
   joined
