@@ -19,4 +19,10 @@ fn main() {
   numbers = List.filled_by(size, i => i * 7_919 % size)
   check_runs_of(10, bins.by_count(numbers, number => number, count))
   check_runs_of(20, bins.by_width(numbers, number => number, count, min_size: 11))
+
+  // One far-off number at each end is ignored, and lands in the open bin beside the others.
+  with_outliers = numbers + [-1_000 * size, 1_000 * size]
+  binned = bins.by_width(with_outliers, number => number, count, open: :both, outliers: 1)
+  sizes = binned.bins.map(bin => bin.members.size)
+  if sizes != [11] + List.filled(count - 2, 10) + [11] { panic("an outlier moved the edges") }
 }
