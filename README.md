@@ -38,16 +38,16 @@ Nobody was 65 or over, so that bin joined its neighbor. demo/main.stet is a long
 ## Calls
 | Call | Its edges |
 |-|-|
-| `by_edges(items, key, points, owner, outer, min_size)` | Your points, in ascending order. One that's repeated counts once. |
-| `by_width(items, key, count, owner, min_size)` | Evenly spaced from the smallest key to the largest. |
-| `by_count(items, key, count, owner, min_size)` | Keys of the items, chosen so that the bins hold about as many each. |
+| `by_edges(items, key, points, owner, outer, min_size, open)` | Your points, in ascending order. One that's repeated counts once. |
+| `by_width(items, key, count, owner, min_size, open, outliers)` | Evenly spaced from the smallest key to the largest, apart from outliers. |
+| `by_count(items, key, count, owner, min_size, open)` | Keys of the items, chosen so that the bins hold about as many each. |
 | `apply(items, key, edges)` | Exactly these. Nothing is derived or repaired. |
 
-`owner`, `outer` and `min_size` are optional. Each call returns a `Binned`, with `bins` (each has a `range` and `members`), `low`, `high`, `missing` and `edges`. Items are copied, and keep their order in every list.
+`owner`, `outer`, `min_size`, `open` and `outliers` are optional. Each call returns a `Binned`, with `bins` (each has a `range` and `members`), `low`, `high`, `missing` and `edges`. Items are copied, and keep their order in every list.
 
 A key can be of any ordered type, including text. A key that's `none` or a NaN is missing. `by_width` needs distances, so its keys are Int, F64, a Decimal, Duration, `time.Milliseconds`, `time.Seconds` or Moment. Convert any other number in the key function, including an Int or a Decimal whose type has a `where`, as in `person => Int(person.age)`.
 
-An `Edges` holds its `points` together with its boundary rules, so keep the whole value and not just the points. `json.encode` and `json.decode` save and load one, `bins.Edges<Int>.new(points, owner, outer)` makes one, and `edges.place(key)` says where a single key belongs.
+An `Edges` holds its `points` together with its boundary rules and open ends, so keep the whole value and not just the points. `json.encode` and `json.decode` save and load one, `bins.Edges<Int>.new(points, owner, outer, open)` makes one, and `edges.place(key)` says where a single key belongs. Saved edges that name no open end load as closed.
 
 The edges of plain Duration keys can't be saved, since JSON has no form for a Duration, and `json.encode` won't compile. Give the key a unit, `time.Milliseconds` or `time.Seconds`, in its field's type or in the key function. That gives the same bins, and keeps every microsecond:
 
@@ -58,7 +58,7 @@ edges = json.decode<bins.Edges<time.Milliseconds>>(saved)
 ```
 If the field is optional, write `time.Milliseconds(try request.took)`. `apply` takes plain Durations with these edges.
 
-A call fails with a `Problem` if the points are out of order, have a NaN or are too few for a bin, if `count` is less than 1, or if there's no key to derive edges from. A failure of the key function is passed on.
+A call fails with a `Problem` if the points are out of order, have a NaN or are too few for a bin, if `count` is less than 1, if `outliers` is negative, or is positive with no open end, or if there's no key to derive edges from. A failure of the key function is passed on.
 
 ## Boundary rules
 `owner` says which bin holds a key that's exactly on an edge. That leaves one outer edge with no bin on its owner's side, and `outer` settles that one. For the points 0, 18 and 65:
@@ -71,37 +71,68 @@ A call fails with a `Problem` if the points are out of order, have a NaN or are 
 
 The recipes choose `:included`, or `:own_bin` where a cut falls on the outer edge. So the keys 1, 2, 5, 5, 5, 5 can be cut into [1, 5) and [5, 5], with the edges 1 and 5. Count the bins with `bins.size`, and not from the points.
 
+## Open ends
+`open` is `:neither` (the default), `:low`, `:high` or `:both`. An open bin holds every key on its side, infinities too, so no key is ever low or high at that end. Missing keys stay missing.
+
+```stet
+binned = bins.by_edges([7, 18, 34, 65, 130], age => age, [18, 65], open: :both)
+for bin in binned.bins { Console.print("{bin.range} {bin.range.label()}: {bin.members}") }
+```
+```
+(.., 18) under 18: [7]
+[18, 65) 18 to under 65: [18, 34]
+[65, ..) 65 and over: [65, 130]
+```
+- **Given edges.** An open end adds a bin beyond the outermost point, and `owner` says who holds that point. `outer` has no effect if its end is open. One point is enough with one open end, and none is needed with both.
+- **Recipes.** An open end adds no bin. The bins are derived as usual, and then the outermost is stretched.
+- **Outliers.** At each open end, `by_width` derives its edges without the most extreme finite keys, as many as `outliers`, counting repeats one by one. Their items still land in the open bin. So `open: :high, outliers: 1` keeps one timeout from stretching the bins of response times.
+
+## Ranges
+A range has `from`, `to`, `includes_from` and `includes_to`. An open end is `none`, and has no point in `edges.points`. `range.has(key)` tests a key, and `range.label()` gives words for a report:
+
+| Closed | Label | Open | Label |
+|-|-|-|-|
+| [18, 65) | 18 to under 65 | (.., 18) | under 18 |
+| (18, 65] | over 18 to 65 | (.., 18] | 18 and under |
+| [18, 65] | 18 to 65 | [65, ..) | 65 and over |
+| [5, 5] | 5 | (65, ..) | over 65 |
+| | | (.., ..) | any |
+
 ## Recipes and repair
 - **Equal counts.** Each cut goes between two different keys, as near as it can to the end of its share. Cuts that coincide count once, so repeated values may leave fewer than `count` bins. None is empty.
-- **Equal widths.** For whole numbers, Decimals and times, an edge is rounded so that each key lands where the exact edge would put it. A range with fewer than `count` values gets a bin for each. An infinite key is low or high.
+- **Equal widths.** For whole numbers, Decimals and times, an edge is rounded so that each key lands where the exact edge would put it. A range with fewer than `count` values gets a bin for each. An infinite key is low or high, unless its end is open.
 - **Equal widths of floats.** If the smallest and largest keys are decimals of up to 15 digits, each edge is worked out from those decimals, and is the float nearest to the answer. So it's 0.3 and not 0.30000000000000004, and a key of 0.3 is on it. Between other ends, edges are even to within rounding. With any ends, if a bin would be only a few floats wide, its edges are rounded as those of whole numbers are.
-- **Repair.** Going up from the lowest bin, one with fewer than `min_size` members joins the next. Any that are still underfilled at the top join the bin below. `min_size: 1` removes empty bins.
+- **Repair.** Going up from the lowest bin, one with fewer than `min_size` members joins the next. Any that are still underfilled at the top join the bin below. `min_size: 1` removes empty bins. Repair comes last, and counts all the members of an open bin. A bin that's joined with an open one is open, so one bin with no edges may be left.
 
 Ten million numbers take under a second to cut into ten bins, and about five seconds for a million bins. `count` has no limit, and `by_width` takes memory for each bin that it makes, even one that repair then joins. So put your own limit on a `count` that comes from outside, since running out of memory stops the program.
 
 ## What's proved
-These are proved for Int and F64 keys, with a key function that reads a field (proved.stet).
+These are proved for Int and F64 keys, with a key function that reads a field, whichever ends are open (proved.stet).
 - Every item lands in exactly one place, in its original order. Its key alone decides the place, so equal keys land together.
-- That place is the one that the table of boundary rules gives, for any points.
+- That place is the one that the table of boundary rules gives, for any points, with a bin beyond the outermost point at an open end.
+- The returned edges are open at just the ends that you asked for, even after repair. No key, now or later, is low or high at an open end, and the range there has no end.
 - A bin's members are exactly the items whose keys are in its range.
 - Applying the returned edges to the same items gives the same result.
 - Edges strictly increase, and have the `owner` that you asked for.
 - Every bin has at least `min_size` members, unless it's the only one. Repair removes only inner edges, and moves no item into the bins or out of them.
 - `by_edges` succeeds exactly when its points are in order, have no NaN and are enough for a bin. Its edges are those points, less any that repair removes.
-- A recipe makes at most `count` bins, from the smallest key to the largest, and leaves no item low or high, apart from infinite keys in `by_width`, which are never in a bin. It fails only for the reasons above.
+- A recipe makes at most `count` bins, and a closed end is the smallest key or the largest. It leaves no item low or high, not even an outlier, apart from infinite keys in `by_width`, whose closed ends are always finite. It fails only for the reasons above.
 - Each edge of `by_count` is one of the keys, and none of its bins is empty.
 - None of the four calls panics, given enough memory.
 
-These are proved of `by_width` with no `min_size`, for Int, `Decimal(2)`, Duration, `time.Milliseconds`, `time.Seconds` and Moment keys (proved_widths.stet).
+These are proved of `by_width` with no `min_size`, with any open ends and outliers, for Int, `Decimal(2)`, Duration, `time.Milliseconds`, `time.Seconds` and Moment keys (proved_widths.stet).
+- The range that it divides goes from the smallest key to the largest, once the outliers are ignored.
 - It makes exactly `count` bins, or one for each value if the range has fewer.
 - Any key in that range, now or later, lands where exact, unrounded edges would put it.
-- It fails only if `count` is less than 1 or there's no key, and doesn't panic, given enough memory.
+- It fails only if `count` or `outliers` is refused or no key is left, and doesn't panic, given enough memory.
 
 Edges that are read from JSON are checked at run time, and refused unless they strictly increase and make a bin.
 
 These are only tested:
 - How near `by_count` comes to equal shares, and which bins repair joins. Both are compared with slow, plain versions.
-- Where float edges of equal width go, and that they make as many bins as they should. The proofs alone would allow a single bin.
-- That saved edges give the same bins when they're loaded, for Int, F64, Decimal, `time.Milliseconds`, `time.Seconds`, Moment and text keys.
+- Where float edges of equal width go, with or without outliers, and that they make as many bins as they should. The proofs alone would allow a single bin.
+- That a recipe's open bins are the same as its closed ones, with the outermost stretched.
+- How ranges print, and their labels.
+- That saved edges keep their open ends and give the same bins when they're loaded, for Int, F64, Decimal, `time.Milliseconds`, `time.Seconds`, Moment and text keys.
 - Which `Problem` a call fails with, how often it calls the key function, and that it passes on that function's failure.
 - The first list's rules for other types of key, which run the same code. Text, Decimals and times have tests.
