@@ -270,7 +270,11 @@ internal fn Edges.stretched(take self, open: Open) -> Edges<K> {
 }
 
 pub fn Edges.bin_count(self) -> Int {
-  claim result == @points.size - 1 + Int(@is_first_point_a_cut()) + Int(@is_last_point_a_cut())
+  // Each open end adds a bin, and so does an outer edge that has its own, if its end is closed.
+  spec is_outer_closed = not if @owner == :above { @open.at_high } else { @open.at_low }
+  spec added = Int(@open.at_low) + Int(@open.at_high) + Int(@outer == :own_bin and is_outer_closed)
+
+  claim result == @points.size - 1 + added
 
   @cuts().size + 1
 }
