@@ -109,10 +109,8 @@ fn repair_and_distribute<T: Copy, K: Ordered + Copy + Owned>(
   claim result.bins.size <= edges.bin_count()
   claim repair.only_lacks_inner_edges(result.edges, edges)
   claim if min_size <= 0 { identical(result.edges, edges) }
-  claim if every index in 0..edges.bin_count() {
-    keys.any(key => edges.place(key) == :bin(index))
-  } {
-    result.bins.all(bin => not bin.members.is_empty())
+  claim every index, bin in result.bins {
+    bin.members.size == keys.count(key => result.edges.place(key) == :bin(index))
   }
 
   claim every key in keys {

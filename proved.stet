@@ -195,6 +195,20 @@ fn by_count<K: Ordered + Copy + Owned>(
   prove identical(binned.low, rows_at(:low, rows, binned.edges))
   prove identical(binned.high, rows_at(:high, rows, binned.edges))
 
+  // Without repair, each bin has the key that it had before it was stretched. With it, each is
+  // filled, or else it's the only one and has every key.
+  spec keys = rows.map(row => row.key)
+  prove if min_size <= 0 {
+    every index in 0..binned.bins.size { keys.any(key => binned.edges.place(key) == :bin(index)) }
+  }
+
+  prove if min_size <= 0 {
+    every bin in binned.bins { bin.members.size > 0 }
+  }
+
+  prove if binned.bins.size == 1 { keys.any(key => binned.edges.place(key) == :bin(0)) }
+  prove if binned.bins.size == 1 { binned.bins[0].members.size > 0 }
+
   binned
 }
 
@@ -232,7 +246,11 @@ fn by_width<K: Measure + Ordered + Copy + Owned>(
 
   // Every finite key is in a bin, even if it's an outlier.
   claim if succeeds {
-    every row in result.low + result.high { row.key is some(key) and not key.is_measurable() }
+    result.low.all(row => row.key is some(key) and not key.is_measurable())
+  }
+
+  claim if succeeds {
+    result.high.all(row => row.key is some(key) and not key.is_measurable())
   }
 
   binned = bins.by_width(rows, row => row.key, count, owner, min_size, open, outliers)
