@@ -1,17 +1,11 @@
 # Notes
 
 ## Open questions
-- **What if there's no key to derive edges from?** With no items, or only missing keys, a recipe
-  fails with `no_keys`. Any edges that it made up would misplace later data without a word.
-- **May a bin hold a single value?** Yes. Otherwise ratings of 1 to 5 could never make five bins,
-  nor identical values one. Edges still strictly increase: the outer edge is listed once, and is
-  marked as having a bin to itself.
-- **Which neighbor does an underfilled bin join?** The next one up, and the last bin joins the one
-  below. That keeps as many bins as any way of joining could.
-- **What does the outer rule do to a lone point with one open end?** The point is both the inner
-  edge of the open bin and the closed end, so the outer rule applies if it's that end's. With the
-  point 5, the high end open and edges owned below, the bins are [5, ..) if it's included, (5, ..)
-  if it's excluded, and [5, 5] and (5, ..) if it has its own.
+- **What if a kept edge leaves too few items for a bin on one side of it?** Then the edge and
+  `min_size` can't both be had. The ticket says that repair doesn't join across a kept edge, but it
+  doesn't lift rule 6, so rule 6 wins and the edge is lost. Keys 4, 19 and 30, cut at 0, 18 and 65
+  with a minimum size of 2, make the one bin "0 to 65" even if 18 is kept. The same goes for a kept
+  outer edge whose own bin is underfilled. Would you rather have the small bin, or a refusal?
 
 ## Rules that must always hold
 1. Every item lands in exactly one place: one bin, or the low, high or missing list.
@@ -24,8 +18,23 @@
 7. Repair never pushes an item out of the bins.
 8. No key, now or later, is low when the low end is open or high when the high end is open, even
    after repair, saving and loading.
+9. Repair joins no bins across a kept edge, unless rule 6 leaves it no choice.
+10. Keeping only edges that repair would have left anyway changes no bin.
+11. Keeping an edge never moves an item into the bins or out of them, and the returned edges give
+    the same bins again.
 
 ## Other rules
+- Where rule 6 costs a kept edge, as few are lost as can be. Going up, one is lost if fewer than
+  `min_size` items are in the bins above it, or in those below it back to the last kept edge that
+  stayed. The bins are then just as if it hadn't been listed.
+- In rule 10, an outer edge that has a bin to itself is only "left" if that bin stays apart.
+- `by_edges` checks the points and then the list to keep, both before it calls the key function.
+- An entry to keep is matched by `==`, so -0.0 keeps the point 0.0, which is returned as it was
+  given.
+- A lone point with one open end is both the inner edge of the open bin and the closed end, so the
+  outer rule applies if it's that end's. With the point 5, the high end open and edges owned below,
+  the bins are [5, ..) if it's included, (5, ..) if it's excluded, and [5, 5] and (5, ..) if it has
+  its own.
 - When two places are equally near to the end of a share, equal counts cut at the lower.
 - In equal counts, `owner` changes the edges but not the members. An infinity is an ordinary key
   there, and may become an edge.
