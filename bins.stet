@@ -32,6 +32,9 @@ pub data Binned<T, K: Ordered + Copy + Owned> {
 
 // Cuts items at the given edges, which have to be in ascending order. An open end adds a bin beyond
 // the outermost point.
+//
+// Repair joins no bins across a point that's in `keep`, unless there are too few items on one side
+// of it to fill a bin.
 pub fn by_edges<T: Copy, K: Ordered + Copy + Owned, E>(
   items: [T],
   key: fn(T) -> K? fails E,
@@ -40,9 +43,10 @@ pub fn by_edges<T: Copy, K: Ordered + Copy + Owned, E>(
   outer: Outer = :included,
   min_size: Int = 0,
   open: Open = :neither,
+  keep: [K] = [],
 ) -> Binned<T, K> fails Problem | E {
   edges = Edges.new(points, owner, outer, open)
-  repair_and_distribute(items, items.map(key), edges, min_size)
+  repair_and_distribute(items, items.map(key), edges, min_size, keep)
 }
 
 // Cuts items into bins of equal width, from the smallest key to the largest. There are fewer than
@@ -102,6 +106,7 @@ fn repair_and_distribute<T: Copy, K: Ordered + Copy + Owned>(
   keys: [K?],
   edges: Edges<K>,
   min_size: Int,
+  keep: [K] = [],
 ) -> Binned<T, K> {
   require keys.size == items.size
 
@@ -121,7 +126,7 @@ fn repair_and_distribute<T: Copy, K: Ordered + Copy + Owned>(
     }
   }
 
-  distribute(items, keys, repair.join_sparse_bins(edges, keys, min_size))
+  distribute(items, keys, repair.join_sparse_bins(edges, keys, min_size, keep))
 }
 
 fn distribute<T: Copy, K: Ordered + Copy + Owned>(

@@ -370,6 +370,12 @@ fn is_past<K: Ordered>(key: K, edge: K, owner: Owner) -> Bool {
   }
 }
 
+// Returns the index of the point that equals a key. The points have to strictly increase.
+pub fn find_point<K: Ordered>(points: [K], key: K) -> Int? {
+  index = points.partition_point(point => point < key)
+  if index < points.size and points[index] == key { index } else { none }
+}
+
 // This also finds a NaN inside a tuple or a record.
 pub fn is_nan<K: Ordered>(key: K) -> Bool { key != key }
 

@@ -3,10 +3,12 @@
 import ./bounds { Edges }
 
 // Removes inner edges until each bin would hold at least min_size of the keys, or only one is left.
+// It removes one that's in `keep` only if that can't be done otherwise.
 pub fn join_sparse_bins<K: Ordered + Copy + Owned>(
   edges: Edges<K>,
   keys: [K?],
   min_size: Int,
+  keep: [K],
 ) -> Edges<K> {
   claim result.bin_count() == 1 or every index in 0..result.bin_count() {
     keys.count(key => result.place(key) == :bin(index)) >= min_size
@@ -27,7 +29,7 @@ pub fn join_sparse_bins<K: Ordered + Copy + Owned>(
 
   if min_size <= 0 { return edges }
   sizes = bin_sizes(edges, keys)
-  breaks = group_breaks(sizes, min_size)
+  breaks = group_breaks(sizes, kept_breaks(edges, keep), min_size)
   joined = join_groups(edges, breaks)
 
   // A joined bin is as large as its parts together.
@@ -65,16 +67,29 @@ fn bin_sizes<K: Ordered + Copy + Owned>(edges: Edges<K>, keys: [K?]) -> List<Int
   sizes
 }
 
+// Says which breaks are at a kept edge. Break i is just below bin i, and one more is at the top.
+// Only a break between two bins can be kept, so an outer edge needs a bin to itself.
+fn kept_breaks<K: Ordered + Copy + Owned>(edges: Edges<K>, keep: [K]) -> List<Bool> {
+  var is_kept = List.filled(edges.bin_count() + 1, false)
+  for point in keep {
+    if bounds.find_point(edges.cuts(), point) is some(index) { is_kept[index + 1] = true }
+  }
+
+  is_kept
+}
+
 // Groups the bins from the lowest up, and closes each group as soon as it's large enough. Any bins
-// that are left over join the last group. Group i is the bins in result[i]..result[i + 1].
-fn group_breaks(sizes: [Int], min_size: Int) -> List<Int> {
+// that are left over, at the top or just below a kept break, join the last group. Group i is the
+// bins in result[i]..result[i + 1].
+fn group_breaks(sizes: [Int], is_kept: [Bool], min_size: Int) -> List<Int> {
   require min_size >= 1, sizes.size >= 1, every size in sizes { size >= 0 }
+  require is_kept.size == sizes.size + 1
 
   claim are_breaks(result, sizes.size) and result.size <= sizes.size + 1
   claim result.size == 2
     or every i in 1..result.size { sizes[result[i - 1]..result[i]].sum() >= min_size }
 
-  var breaks: List<Int> = [0], needed = min_size
+  var breaks: List<Int> = [0], needed = min_size, above = sizes.sum()
   for index, size in sizes {
     invariant 1 <= breaks.size <= index + 1
       and breaks[0] == 0
@@ -84,9 +99,18 @@ fn group_breaks(sizes: [Int], min_size: Int) -> List<Int> {
     invariant needed > 0 and needed == min_size - sizes[breaks[breaks.size - 1]..index].sum()
 
     needed -= size
+    above -= size
+    last = breaks.size - 1
     if needed <= 0 {
       breaks.push(index + 1)
       needed = min_size
+    } else if is_kept[index + 1] {
+      // No group may be underfilled, so this break is lost unless these bins can join a group
+      // without crossing another kept break, and those above it can fill one.
+      if last > 0 and not is_kept[breaks[last]] and above >= min_size {
+        breaks[last] = index + 1
+        needed = min_size
+      }
     }
   }
 

@@ -1,0 +1,99 @@
+// Edges that repair keeps, as a program that imports the package would ask for them.
+import json
+import ../bins { Binned, Edges, Outer }
+
+const ages = [4, 9, 16, 19, 30, 41, 70, 82]
+const bands = [0, 13, 18, 25, 65]
+
+// Lists each bin's label and members.
+fn report<K: Ordered + Copy + Owned + Shown>(binned: Binned<K, K>) -> Text {
+  binned.bins.map(bin => "{bin.range.label()} {bin.members}").join("; ")
+}
+
+fn in_bands(keys: [Int], keep: [Int], min_size: Int = 2) -> Binned<Int, Int> {
+  bins.by_edges(keys, age => age, bands, min_size: min_size, open: :high, keep: keep)
+}
+
+test "an underfilled bin just below a kept edge joins the one below it" {
+  expect report(in_bands(ages, [18]))
+    == "0 to under 18 [4, 9, 16]; 18 to under 65 [19, 30, 41]; 65 and over [70, 82]"
+}
+
+test "the returned edges don't remember which were kept" {
+  edges = in_bands(ages, [18]).edges
+  expect edges.points == [0, 18, 65]
+  saved = json.encode(edges)
+  expect saved == json.encode(bins.by_edges(ages, age => age, [0, 18, 65], open: :high).edges)
+  expect report(bins.apply([17, 18], age => age, json.decode<Edges<Int>>(saved)))
+    == "0 to under 18 [17]; 18 to under 65 [18]; 65 and over []"
+}
+
+test "keeping an edge that repair would have left changes nothing" {
+  binned = in_bands(ages, [])
+  expect report(binned)
+    == "0 to under 13 [4, 9]; 13 to under 25 [16, 19]; 25 to under 65 [30, 41]; 65 and over [70, 82]"
+  expect in_bands(ages, [each(25, 0)]) == binned
+}
+
+test "with no minimum size, keeping an edge leaves every bin" {
+  binned = in_bands(ages, [18], min_size: 0)
+  expect binned.bins.size == 5 and binned.edges.points == bands
+}
+
+test "the edges to keep may be in any order, and repeated" {
+  expect report(in_bands([4, 9, 16, 19, 22, 30, 70, 82], [65, 18, 18]))
+    == "0 to under 18 [4, 9, 16]; 18 to under 65 [19, 22, 30]; 65 and over [70, 82]"
+}
+
+test "a float edge that's owned below is kept between open ends" {
+  keys = [50.0, 100.0, 200.0, 300.0, 700.0, F64.nan()]
+  points = [100.0, 200.0, 500.0]
+  binned = bins.by_edges(keys, x => x, points, :below, min_size: 2, open: :both, keep: [200.0])
+  expect report(binned) == "200 and under [50, 100, 200]; over 200 [300, 700]"
+  expect binned.missing.size == 1 and binned.missing[0].is_nan()
+  expect binned.edges.points == [200.0]
+}
+
+test "either zero keeps the other, and the point is returned as it was given" {
+  keys = [-3.0, -2.0, -0.5, 1.0, 2.0]
+  binned = bins.by_edges(keys, x => x, [-1.0, 0.0], min_size: 2, open: :both, keep: [-0.0])
+  expect binned.edges.points.map(point => point.bits()) == [0]
+}
+
+test "keeping a closed outer edge only matters if it has a bin to itself" {
+  (keys, outer) = ([-1, 5, 5, 15, 30, 30, 31], each(Outer.own_bin, Outer.included))
+  binned = bins.by_edges(keys, n => n, [0, 10, 30], outer: outer, min_size: 2, keep: [30])
+  expect binned.low == [-1] and binned.high == [31]
+  expect report(binned)
+    == if outer == :own_bin {
+      "0 to under 30 [5, 5, 15]; 30 [30, 30]"
+    } else {
+      "0 to under 10 [5, 5]; 10 to 30 [15, 30, 30]"
+    }
+}
+
+test "a text edge is kept" {
+  names: List<Text> = ["Ann", "Bo", "Hal", "Mo", "Zed"]
+  binned =
+    bins.by_edges(names, name => name, ["G", "M", "T"], min_size: 2, open: :both, keep: ["M"])
+  expect binned.bins.map(bin => "{bin.range.label()}: {bin.members.join(" ")}")
+    == ["under M: Ann Bo Hal", "M and over: Mo Zed"]
+}
+
+test "a kept edge is lost if too few items are on one side of it to fill a bin" {
+  expect report(in_bands([4, 19, 30, 41], [18])) == "0 to under 25 [4, 19]; 25 and over [30, 41]"
+  expect report(in_bands([4, 9, 16, 19], [18])) == "0 to under 13 [4, 9]; 13 and over [16, 19]"
+  expect report(in_bands([], bands)) == "0 and over []"
+}
+
+test "of two kept edges with too few items between them, the lower stays" {
+  expect report(in_bands(ages, [25, 18]))
+    == "0 to under 18 [4, 9, 16]; 18 to under 65 [19, 30, 41]; 65 and over [70, 82]"
+}
+
+test "a kept outer edge loses its own bin if that's underfilled" {
+  expect report(bins.by_edges([1, 2, 9], n => n, [0, 9], :above, :own_bin, 2, keep: [9]))
+    == "0 to 9 [1, 2, 9]"
+  expect report(bins.by_edges([0, 1, 2], n => n, [0, 9], :below, :own_bin, 2, keep: [0]))
+    == "0 to 9 [0, 1, 2]"
+}
