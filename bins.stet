@@ -33,8 +33,8 @@ pub data Binned<T, K: Ordered + Copy + Owned> {
 // Cuts items at the given edges, which have to be in ascending order. An open end adds a bin beyond
 // the outermost point.
 //
-// Repair joins no bins across a point that's in `keep`, unless there are too few items on one side
-// of it to fill a bin.
+// Each entry of `keep` has to be one of the points. Repair joins no bins across it, unless there
+// are too few items on one side of it to fill a bin.
 pub fn by_edges<T: Copy, K: Ordered + Copy + Owned, E>(
   items: [T],
   key: fn(T) -> K? fails E,
@@ -46,6 +46,10 @@ pub fn by_edges<T: Copy, K: Ordered + Copy + Owned, E>(
   keep: [K] = [],
 ) -> Binned<T, K> fails Problem | E {
   edges = Edges.new(points, owner, outer, open)
+  if keep.find_where(entry => bounds.find_point(edges.points, entry) is none) is some(index) {
+    fail Problem.kept_edge_not_a_point(index)
+  }
+
   repair_and_distribute(items, items.map(key), edges, min_size, keep)
 }
 

@@ -77,6 +77,7 @@ pub type Problem =
   | no_keys
   | outliers_negative(outliers: Int)
   | outliers_without_open_end
+  | kept_edge_not_a_point(index: Int)
 
 Problem is Shown {
   fn text(self) -> Text {
@@ -88,6 +89,7 @@ Problem is Shown {
       :no_keys => "there are no keys to derive edges from"
       :outliers_negative(outliers) => "the number of outliers must be at least 0, not {outliers}"
       :outliers_without_open_end => "outliers need an open end, but neither end is open"
+      :kept_edge_not_a_point(index) => "the edge to keep at index {index} isn't one of the points"
     }
   }
 }

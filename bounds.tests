@@ -58,6 +58,8 @@ test "each problem says what's wrong" {
   expect "{Problem.outliers_negative(-1)}" == "the number of outliers must be at least 0, not -1"
   expect "{Problem.outliers_without_open_end}"
     == "outliers need an open end, but neither end is open"
+  expect "{Problem.kept_edge_not_a_point(1)}"
+    == "the edge to keep at index 1 isn't one of the points"
 }
 
 fn ranges(edges: Edges<Int>) -> Text {

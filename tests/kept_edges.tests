@@ -1,6 +1,6 @@
 // Edges that repair keeps, as a program that imports the package would ask for them.
 import json
-import ../bins { Binned, Edges, Outer }
+import ../bins { Binned, Edges, Outer, Problem }
 
 const ages = [4, 9, 16, 19, 30, 41, 70, 82]
 const bands = [0, 13, 18, 25, 65]
@@ -96,4 +96,31 @@ test "a kept outer edge loses its own bin if that's underfilled" {
     == "0 to 9 [1, 2, 9]"
   expect report(bins.by_edges([0, 1, 2], n => n, [0, 9], :below, :own_bin, 2, keep: [0]))
     == "0 to 9 [0, 1, 2]"
+}
+
+test "the first entry that isn't a point is refused, whatever the minimum size" {
+  min_size = each(2, 0, -1)
+  expect in_bands(ages, [18, 21, 99], min_size) fails Problem.kept_edge_not_a_point(1)
+  expect in_bands(ages, [65, 65, 99, -1], min_size) fails Problem.kept_edge_not_a_point(2)
+}
+
+fn with_open_ends<K: Ordered + Copy + Owned>(keys: [K], points: [K], keep: [K]) -> Binned<K, K> {
+  bins.by_edges(keys, key => key, points, :below, min_size: 2, open: :both, keep: keep)
+}
+
+test "nothing can be kept if there are no points" {
+  expect with_open_ends(ages, [], [18]) fails Problem.kept_edge_not_a_point(0)
+}
+
+test "a NaN equals no point, even inside a tuple" {
+  (keys, points) = ([50.0, 100.0, 200.0, 300.0, 700.0, F64.nan()], [100.0, 200.0, 500.0])
+  expect with_open_ends(keys, points, [F64.nan()]) fails Problem.kept_edge_not_a_point(0)
+  (pairs, keep) = ([(1, 0.5), (2, 0.5)], [(1, 0.5), (2, F64.nan())])
+  expect with_open_ends(pairs, pairs, keep) fails Problem.kept_edge_not_a_point(1)
+}
+
+test "a problem with the points is reported before one with the edges to keep" {
+  expect bins.by_edges(ages, age => age, [0, 81, 65], keep: [21]) fails Problem.edge_out_of_order(2)
+  expect bins.by_edges(ages, age => age, [0], keep: [21]) fails Problem.too_few_edges
+  expect with_open_ends([1.0], [0.0, F64.nan()], [F64.nan()]) fails Problem.edge_is_nan(1)
 }

@@ -31,3 +31,15 @@ test "the key function's first failure is passed on" {
     item
   }) fails Unreadable { item: 1 }
 }
+
+test "the edges to keep are checked before the key function is called" {
+  expect bins.by_edges(
+    [3],
+    item => {
+      if item == 3 { fail Unreadable { item } }
+      item
+    },
+    [0, 2, 9],
+    keep: [5],
+  ) fails Problem.kept_edge_not_a_point(0)
+}
