@@ -13,6 +13,8 @@ type Rate = Decimal(6)
 
 fn members(binned: Binned<Int, Int>) -> List<List<Int>> { binned.bins.map(bin => bin.members) }
 
+fn ranges_of(binned: Binned<Int, Int>) -> List<Range<Int>> { binned.bins.map(bin => bin.range) }
+
 fn ints(keys: [Small]) -> List<Int> { keys.map(key => Int(key)) }
 
 // For each share, tries every key as the start of a bin, and keeps the one that comes nearest.
@@ -202,8 +204,8 @@ test "repair only removes inner edges, and as few as it can" (
 }
 
 // Joins the lowest underfilled bin to the next, or the last to the one below, until none is left.
-fn plain_repair(binned: Binned<Int, Int>, keys: [Int], min_size: Int) -> List<Range<Int>> {
-  var ranges = binned.bins.map(bin => bin.range)
+fn plain_repair(given: [Range<Int>], keys: [Int], min_size: Int) -> List<Range<Int>> {
+  var ranges = copy given
   while ranges.size > 1 {
     sparse = ranges.find_where(range => keys.count(key => range.has(key)) < min_size) else break
     lower = min(sparse, ranges.size - 2)
@@ -216,7 +218,7 @@ fn plain_repair(binned: Binned<Int, Int>, keys: [Int], min_size: Int) -> List<Ra
 }
 
 fn check_repair(keys: [Int], min_size: Int, cut: fn(Int) -> Binned<Int, Int> fails bins.Problem) {
-  expect cut(min_size).bins.map(bin => bin.range) == plain_repair(cut(0), keys, min_size)
+  expect ranges_of(cut(min_size)) == plain_repair(ranges_of(cut(0)), keys, min_size)
 }
 
 test "repair joins the same bins as a plain version, in each call" (
@@ -237,6 +239,87 @@ test "repair joins the same bins as a plain version, in each call" (
   )
   check_repair(keys, min_size, size => bins.by_width(keys, key => key, count, owner, size, open))
   check_repair(keys, min_size, size => bins.by_count(keys, key => key, count, owner, size, open))
+}
+
+// Splits a row of ranges wherever two of them meet at one of these points.
+fn sections(ranges: [Range<Int>], points: [Int]) -> List<List<Range<Int>>> {
+  var found = List<List<Range<Int>>>()
+  for range in ranges {
+    if found.is_empty() or points.any(point => range.from == point) { found.push([]) }
+    found[found.size - 1].push(range)
+  }
+
+  found
+}
+
+fn whole(section: [Range<Int>]) -> Range<Int> {
+  last = section[section.size - 1]
+  Range { ..section[0], to: last.to, includes_to: last.includes_to }
+}
+
+// The points where one range meets the next.
+fn meeting_points(ranges: [Range<Int>]) -> List<Int> { ranges[1..].filter_map(range => range.from) }
+
+fn check_keeping(
+  keys: [Int],
+  keep: [Int],
+  min_size: Int,
+  cut: fn(Int, [Int]) -> Binned<Int, Int> fails bins.Problem,
+) {
+  (given, usual, binned) = (cut(0, []), cut(min_size, []), cut(min_size, keep))
+
+  // A section between kept edges that can't fill a bin joins its neighbor, as a bin would. Then
+  // each section is repaired by itself.
+  wholes = sections(ranges_of(given), keep).map(section => whole(section))
+  staying = meeting_points(plain_repair(wholes, keys, min_size))
+  expect ranges_of(binned) == sections(ranges_of(given), staying)
+    .flat_map(section => plain_repair(section, keys, min_size))
+
+  // No other choice would save more of the kept edges.
+  sizes = wholes.map(range => keys.count(key => range.has(key)))
+  expect meeting_points(ranges_of(binned)).count(point => keep.has(point))
+    == (most_groups(sizes, min_size) else 1) - 1
+
+  expect binned.bins.size == 1 or binned.bins.all(bin => bin.members.size >= min_size)
+  expect binned.low == usual.low and binned.high == usual.high
+  expect bins.apply(keys, key => key, binned.edges) == binned
+  expect cut(min_size, meeting_points(ranges_of(usual)).filter(point => keep.has(point))) == usual
+}
+
+test "repair keeps the same edges as a plain version, under every rule" (
+  small_keys: List<Small>,
+  inner: [Small; 6],
+  wanted: List<Small>,
+  owner: Owner,
+  outer: Outer,
+  min_size: MinSize,
+  open: Open,
+) {
+  keys = ints(small_keys)
+  points = (ints(inner) + [-4, 4]).sorted()
+  check_keeping(
+    keys,
+    ints(wanted).filter(entry => points.has(entry)),
+    min_size,
+    (size, keep) => bins.by_edges(keys, key => key, points, owner, outer, size, open, keep),
+  )
+}
+
+// Random keys seldom fill a bin on both sides of an underfilled one, so this tries every way.
+test "repair keeps the same edges as a plain version, however five bins are filled" {
+  (owner, min_size) = (each(Owner.all), each(2, 3))
+  points = [0, 1, 2, 3, 4]
+  for fill in 0..3.pow(5) {
+    keys = points.flat_map(key => List.filled(fill / 3.pow(key) % 3, key))
+    for choice in 0..2.pow(5) {
+      check_keeping(
+        keys,
+        points.filter(point => choice / 2.pow(point) % 2 == 1),
+        min_size,
+        (size, keep) => bins.by_edges(keys, key => key, points, owner, :own_bin, size, keep: keep),
+      )
+    }
+  }
 }
 
 test "text keys keep the rules that are proved for numbers" (
