@@ -20,6 +20,12 @@ fn main() {
   check_runs_of(10, bins.by_count(numbers, number => number, count))
   check_runs_of(20, bins.by_width(numbers, number => number, count, min_size: 11))
 
+  // Repair would join these bins in threes, but every fourth edge is kept. The list of those is out
+  // of order, and has each four times.
+  points = List.filled_by(count + 1, i => i * 10)
+  keep = numbers[..count].map(number => number % (count / 4) * 40)
+  check_runs_of(40, bins.by_edges(numbers, number => number, points, min_size: 30, keep: keep))
+
   // One far-off number at each end is ignored, and lands in the open bin beside the others.
   with_outliers = numbers + [-1_000 * size, 1_000 * size]
   binned = bins.by_width(with_outliers, number => number, count, open: :both, outliers: 1)
