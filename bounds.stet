@@ -372,8 +372,13 @@ fn is_past<K: Ordered>(key: K, edge: K, owner: Owner) -> Bool {
   }
 }
 
-// Returns the index of the point that equals a key. The points have to strictly increase.
+// Returns the index of the point that equals a key.
 pub fn find_point<K: Ordered>(points: [K], key: K) -> Int? {
+  proved require every i in 1..points.size { points[i - 1] < points[i] }
+
+  claim if result is some(at) { 0 <= at < points.size }
+  claim every at, point in points { (result == at) == (point == key) }
+
   index = points.partition_point(point => point < key)
   if index < points.size and points[index] == key { index } else { none }
 }

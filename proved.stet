@@ -149,8 +149,10 @@ fn by_edges<K: Ordered + Copy + Owned>(
   outer: Outer,
   min_size: Int,
   open: Open,
+  keep: [K],
 ) -> Binned<Row<K>, K> {
-  claim succeeds == bounds.can_be_edges(points, outer, open)
+  claim succeeds
+    == (bounds.can_be_edges(points, outer, open) and keep.all(entry => points.has(entry)))
   claim if succeeds {
     identical(result, apply(rows, result.edges)) and is_filled(result, min_size)
   }
@@ -165,7 +167,7 @@ fn by_edges<K: Ordered + Copy + Owned>(
     result.edges.outer == outer and points.all(point => result.edges.points.has(point))
   }
 
-  bins.by_edges(rows, row => row.key, points, owner, outer, min_size, open)
+  bins.by_edges(rows, row => row.key, points, owner, outer, min_size, open, keep)
 }
 
 fn by_count<K: Ordered + Copy + Owned>(
@@ -270,6 +272,7 @@ pub fn choose_ints(
   key: Int,
   edges: Edges<Int>,
   points: [Int],
+  keep: [Int],
   count: Int,
   min_size: Int,
   outliers: Int,
@@ -278,7 +281,7 @@ pub fn choose_ints(
 
   _ = place_of(key, edges)
   _ = apply(rows, edges)
-  _ = by_edges(rows, points, edges.owner, edges.outer, min_size, edges.open)
+  _ = by_edges(rows, points, edges.owner, edges.outer, min_size, edges.open, keep)
   _ = by_count(rows, count, edges.owner, min_size, edges.open)
   _ = by_width(rows, count, edges.owner, min_size, edges.open, outliers)
 }
@@ -288,6 +291,7 @@ pub fn choose_floats(
   key: F64,
   edges: Edges<F64>,
   points: [F64],
+  keep: [F64],
   count: Int,
   min_size: Int,
   outliers: Int,
@@ -296,7 +300,7 @@ pub fn choose_floats(
 
   _ = place_of(key, edges)
   _ = apply(rows, edges)
-  _ = by_edges(rows, points, edges.owner, edges.outer, min_size, edges.open)
+  _ = by_edges(rows, points, edges.owner, edges.outer, min_size, edges.open, keep)
   _ = by_count(rows, count, edges.owner, min_size, edges.open)
   _ = by_width(rows, count, edges.owner, min_size, edges.open, outliers)
 }

@@ -56,7 +56,7 @@ pub spec fn only_lacks_inner_edges<K: Ordered + Copy + Owned>(
 }
 
 fn bin_sizes<K: Ordered + Copy + Owned>(edges: Edges<K>, keys: [K?]) -> List<Int> {
-  claim result.size == edges.bin_count()
+  claim result.size == edges.bin_count() and result.sum() <= keys.size
   claim every index, size in result { size == keys.count(key => edges.place(key) == :bin(index)) }
 
   var sizes = List.filled(edges.bin_count(), 0)
@@ -70,8 +70,13 @@ fn bin_sizes<K: Ordered + Copy + Owned>(edges: Edges<K>, keys: [K?]) -> List<Int
 // Says which breaks are at a kept edge. Break i is just below bin i, and one more is at the top.
 // Only a break between two bins can be kept, so an outer edge needs a bin to itself.
 fn kept_breaks<K: Ordered + Copy + Owned>(edges: Edges<K>, keep: [K]) -> List<Bool> {
+  claim result.size == edges.bin_count() + 1
+  claim every index, cut in edges.cuts() { result[index + 1] == keep.has(cut) }
+
   var is_kept = List.filled(edges.bin_count() + 1, false)
-  for point in keep {
+  for at, point in keep {
+    invariant every index, cut in edges.cuts() { is_kept[index + 1] == keep[..at].has(cut) }
+
     if bounds.find_point(edges.cuts(), point) is some(index) { is_kept[index + 1] = true }
   }
 
@@ -84,6 +89,7 @@ fn kept_breaks<K: Ordered + Copy + Owned>(edges: Edges<K>, keep: [K]) -> List<Bo
 fn group_breaks(sizes: [Int], is_kept: [Bool], min_size: Int) -> List<Int> {
   require min_size >= 1, sizes.size >= 1, every size in sizes { size >= 0 }
   require is_kept.size == sizes.size + 1
+  proved require sizes.sum() <= Int.max_value()
 
   claim are_breaks(result, sizes.size) and result.size <= sizes.size + 1
   claim result.size == 2
@@ -97,6 +103,7 @@ fn group_breaks(sizes: [Int], is_kept: [Bool], min_size: Int) -> List<Int> {
     invariant every i in 1..breaks.size { breaks[i - 1] < breaks[i] }
     invariant every i in 1..breaks.size { sizes[breaks[i - 1]..breaks[i]].sum() >= min_size }
     invariant needed > 0 and needed == min_size - sizes[breaks[breaks.size - 1]..index].sum()
+    invariant above == sizes[index..].sum()
 
     needed -= size
     above -= size
