@@ -1,12 +1,13 @@
 // The package's promises, stated from a caller's side. This file is only here for its proofs. A
 // generic function is proved for the types that it's given, so each call is made with Int and F64
 // keys.
-part proved_widths
+part proved_keeping, proved_widths
 
 import time
 import ./bins { Binned, Edges, Open, Outer, Owner, Place }
 import ./bounds
 import ./equal_width { Measure }
+import ./repair
 
 pub data Row<K> { id: Int, key: K? }
 
@@ -282,6 +283,7 @@ pub fn choose_ints(
   _ = place_of(key, edges)
   _ = apply(rows, edges)
   _ = by_edges(rows, points, edges.owner, edges.outer, min_size, edges.open, keep)
+  _ = compare_keeping(rows, points, edges.owner, edges.outer, min_size, edges.open, keep)
   _ = by_count(rows, count, edges.owner, min_size, edges.open)
   _ = by_width(rows, count, edges.owner, min_size, edges.open, outliers)
 }
@@ -301,6 +303,7 @@ pub fn choose_floats(
   _ = place_of(key, edges)
   _ = apply(rows, edges)
   _ = by_edges(rows, points, edges.owner, edges.outer, min_size, edges.open, keep)
+  _ = compare_keeping(rows, points, edges.owner, edges.outer, min_size, edges.open, keep)
   _ = by_count(rows, count, edges.owner, min_size, edges.open)
   _ = by_width(rows, count, edges.owner, min_size, edges.open, outliers)
 }

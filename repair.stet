@@ -17,6 +17,7 @@ pub fn join_sparse_bins<K: Ordered + Copy + Owned>(
   claim result.bin_count() <= edges.bin_count()
   claim only_lacks_inner_edges(result, edges)
   claim if min_size <= 0 { identical(result, edges) }
+  claim keeps_cuts(result, edges, keys, min_size, keep)
 
   // No key moves into the bins or out of them.
   claim every key: K? {
@@ -29,7 +30,8 @@ pub fn join_sparse_bins<K: Ordered + Copy + Owned>(
 
   if min_size <= 0 { return edges }
   sizes = bin_sizes(edges, keys)
-  breaks = group_breaks(sizes, kept_breaks(edges, keep), min_size)
+  is_kept = kept_breaks(edges, keep)
+  breaks = group_breaks(sizes, is_kept, min_size)
   joined = join_groups(edges, breaks)
 
   // A joined bin is as large as its parts together.
@@ -38,6 +40,18 @@ pub fn join_sparse_bins<K: Ordered + Copy + Owned>(
       == sizes[breaks[group]..breaks[group + 1]].sum()
   } by {
     sizes_add_up(edges, keys, sizes, breaks[group], breaks[group + 1])
+  }
+
+  prove every at, cut in edges.cuts() {
+    if breaks.has(at + 1) { joined.cuts().has(cut) }
+  }
+
+  prove every at in 0..edges.cuts().size {
+    if has_room(at, joined, edges, keys, min_size, keep) {
+      has_space(at + 1, breaks, sizes, is_kept, min_size)
+    }
+  } by {
+    room_is_space(at, joined, edges, keys, min_size, keep, breaks, sizes, is_kept)
   }
 
   joined
@@ -53,6 +67,40 @@ pub spec fn only_lacks_inner_edges<K: Ordered + Copy + Owned>(
     and joined.owner == edges.owner
     and (joined.outer == :excluded) == (edges.outer == :excluded)
     and every point in joined.points { edges.points.has(point) }
+}
+
+// `joined` has each cut that's in `keep`, if there's room for a full bin on both sides of it.
+pub spec fn keeps_cuts<K: Ordered + Copy + Owned>(
+  joined: Edges<K>,
+  edges: Edges<K>,
+  keys: [K?],
+  min_size: Int,
+  keep: [K],
+) -> Bool {
+  every at, cut in edges.cuts() {
+    if keep.has(cut) and has_room(at, joined, edges, keys, min_size, keep) {
+      joined.cuts().has(cut)
+    }
+  }
+}
+
+// There are enough keys for a bin above this cut, below it, and between it and each lower cut that
+// was kept.
+spec fn has_room<K: Ordered + Copy + Owned>(
+  at: Int,
+  joined: Edges<K>,
+  edges: Edges<K>,
+  keys: [K?],
+  min_size: Int,
+  keep: [K],
+) -> Bool {
+  keys.count(key => is_in_bins(edges, key, at + 1, edges.bin_count())) >= min_size
+    and keys.count(key => is_in_bins(edges, key, 0, at + 1)) >= min_size
+    and every lower, cut in edges.cuts() {
+      if lower < at and keep.has(cut) and joined.cuts().has(cut) {
+        keys.count(key => is_in_bins(edges, key, lower + 1, at + 1)) >= min_size
+      }
+    }
 }
 
 fn bin_sizes<K: Ordered + Copy + Owned>(edges: Edges<K>, keys: [K?]) -> List<Int> {
@@ -94,6 +142,9 @@ fn group_breaks(sizes: [Int], is_kept: [Bool], min_size: Int) -> List<Int> {
   claim are_breaks(result, sizes.size) and result.size <= sizes.size + 1
   claim result.size == 2
     or every i in 1..result.size { sizes[result[i - 1]..result[i]].sum() >= min_size }
+  claim every at in 1..sizes.size {
+    if is_kept[at] and has_space(at, result, sizes, is_kept, min_size) { result.has(at) }
+  }
 
   var breaks: List<Int> = [0], needed = min_size, above = sizes.sum()
   for index, size in sizes {
@@ -104,6 +155,9 @@ fn group_breaks(sizes: [Int], is_kept: [Bool], min_size: Int) -> List<Int> {
     invariant every i in 1..breaks.size { sizes[breaks[i - 1]..breaks[i]].sum() >= min_size }
     invariant needed > 0 and needed == min_size - sizes[breaks[breaks.size - 1]..index].sum()
     invariant above == sizes[index..].sum()
+    invariant every at in 1..=index {
+      if is_kept[at] and has_space(at, breaks, sizes, is_kept, min_size) { breaks.has(at) }
+    }
 
     needed -= size
     above -= size
@@ -125,11 +179,22 @@ fn group_breaks(sizes: [Int], is_kept: [Bool], min_size: Int) -> List<Int> {
   breaks
 }
 
+// The bins can fill a group above this break, below it, and between it and each lower one that was
+// kept. This is `has_room` in terms of sizes.
+spec fn has_space(at: Int, breaks: [Int], sizes: [Int], is_kept: [Bool], min_size: Int) -> Bool {
+  require 0 <= at <= sizes.size < is_kept.size
+
+  sizes[at..].sum() >= min_size and sizes[..at].sum() >= min_size and every lower in 1..at {
+    if is_kept[lower] and breaks.has(lower) { sizes[lower..at].sum() >= min_size }
+  }
+}
+
 // Returns the edges that have one bin for each group.
 fn join_groups<K: Ordered + Copy + Owned>(edges: Edges<K>, breaks: [Int]) -> Edges<K> {
   require are_breaks(breaks, edges.bin_count())
 
   claim result.bin_count() == breaks.size - 1
+  claim every i, cut in result.cuts() { cut == edges.cuts()[breaks[i + 1] - 1] }
   claim only_lacks_inner_edges(result, edges)
   claim every key: K? {
     if edges.place(key) is :bin(_) {
@@ -209,4 +274,35 @@ proof fn stays_in_group<K: Ordered + Copy + Owned>(
   // The key is past the same cuts in both, and the group's two cuts are among the old ones.
   bounds.bin_counts_cuts(edges, key)
   bounds.bin_counts_cuts(joined, key)  // This is the other half of that argument.
+}
+
+proof fn room_is_space<K: Ordered + Copy + Owned>(
+  at: Int,
+  joined: Edges<K>,
+  edges: Edges<K>,
+  keys: [K?],
+  min_size: Int,
+  keep: [K],
+  breaks: [Int],
+  sizes: [Int],
+  is_kept: [Bool],
+) {
+  require sizes.size == edges.bin_count(), is_kept.size == sizes.size + 1, 0 <= at < sizes.size - 1
+  require every index, size in sizes { size == keys.count(key => edges.place(key) == :bin(index)) }
+  require every index, cut in edges.cuts() {
+    if is_kept[index + 1] and breaks.has(index + 1) { keep.has(cut) and joined.cuts().has(cut) }
+  }
+
+  require has_room(at, joined, edges, keys, min_size, keep)
+
+  claim has_space(at + 1, breaks, sizes, is_kept, min_size)
+
+  sizes_add_up(edges, keys, sizes, at + 1, sizes.size)
+  sizes_add_up(edges, keys, sizes, 0, at + 1)
+  prove every lower in 1..=at {
+    if is_kept[lower] and breaks.has(lower) { sizes[lower..at + 1].sum() >= min_size }
+  } by {
+    sizes_add_up(edges, keys, sizes, lower, at + 1)
+    prove keep.has(edges.cuts()[lower - 1]) and joined.cuts().has(edges.cuts()[lower - 1])
+  }
 }
