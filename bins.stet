@@ -119,6 +119,10 @@ fn repair_and_distribute<T: Copy, K: Ordered + Copy + Owned>(
   claim repair.only_lacks_inner_edges(result.edges, edges)
   claim if min_size <= 0 { identical(result.edges, edges) }
   claim repair.keeps_cuts(result.edges, edges, keys, min_size, keep)
+  claim if min_size >= 1 {
+    repair.is_usual_unless_needed(result.edges, edges, keys, min_size, keep)
+  }
+
   claim every index, bin in result.bins {
     bin.members.size == keys.count(key => result.edges.place(key) == :bin(index))
   }

@@ -1,12 +1,9 @@
-// What keeping edges changes, and what it doesn't.
+// What keeping edges changes, and what it doesn't. These are claims about the returned edges, which
+// decide the bins, as the claims on by_edges say.
 part of proved
 
-// The same rows at the same points: with no repair, with repair, and with repair that keeps edges.
-data Compared<K: Ordered + Copy + Owned> {
-  given: Binned<Row<K>, K>,
-  usual: Binned<Row<K>, K>,
-  kept: Binned<Row<K>, K>,
-}
+// The edges for the same rows and points: as given, after repair, and after repair that keeps some.
+data Compared<K: Ordered + Copy + Owned> { given: Edges<K>, usual: Edges<K>, kept: Edges<K> }
 
 fn compare_keeping<K: Ordered + Copy + Owned>(
   rows: [Row<K>],
@@ -24,36 +21,100 @@ fn compare_keeping<K: Ordered + Copy + Owned>(
   }
 
   claim if succeeds {
-    repair.keeps_cuts(result.kept.edges, result.given.edges, keys, min_size, keep)
+    repair.keeps_cuts(result.kept, result.given, keys, min_size, keep)
   }
 
   // Children aren't mixed with adults, if there are enough of each. This asks nothing about cuts.
-  claim if succeeds
-      and keep.size == 1
-      and fills_both_sides(keep[0], result.given.edges, keys, min_size) {
-    result.kept.edges.points.has(keep[0])
+  claim if succeeds and keep.size == 1 and fills_both_sides(keep[0], result.given, keys, min_size) {
+    result.kept.points.has(keep[0])
+  }
+
+  // Keeping only edges that repair would have left anyway changes no bin.
+  claim if succeeds and is_needless(keep, result.given, result.usual) {
+    has_same_bins(result.kept, result.usual)
   }
 
   // No key, now or later, moves into the bins or out of them.
-  claim if succeeds {
-    every key: K? {
-      match result.usual.edges.place(key) {
-        :bin(_) => result.kept.edges.place(key) is :bin(_)
-        else => result.kept.edges.place(key) == result.usual.edges.place(key)
-      }
-    }
+  claim if succeeds { has_same_outsiders(result.kept, result.usual) }
+
+  given = Edges.new(points, owner, outer, open)
+  usual = repaired(rows, points, owner, outer, min_size, open, [])
+  kept = repaired(rows, points, owner, outer, min_size, open, keep)
+  prove is_repair(usual, given, keys, min_size, [])
+  prove is_repair(kept, given, keys, min_size, keep)
+  prove if keep.size == 1 and fills_both_sides(keep[0], given, keys, min_size) {
+    kept.points.has(keep[0])
+  } by {
+    lone_edge_stays(kept, given, keys, min_size, keep)
   }
 
-  given = bins.by_edges(rows, row => row.key, points, owner, outer, 0, open)
-  usual = bins.by_edges(rows, row => row.key, points, owner, outer, min_size, open)
-  kept = bins.by_edges(rows, row => row.key, points, owner, outer, min_size, open, keep)
-  prove if keep.size == 1 and fills_both_sides(keep[0], given.edges, keys, min_size) {
-    kept.edges.points.has(keep[0])
-  } by {
-    lone_edge_stays(kept.edges, given.edges, keys, min_size, keep)
+  prove if is_needless(keep, given, usual) { has_same_bins(kept, usual) } by {
+    if min_size >= 1 {
+      repair.needless_keep_is_ignored(kept, usual, given, keys, min_size, keep)
+    }
+
+    same_cuts_make_same_bins(kept, usual)
   }
 
   Compared { given, usual, kept }
+}
+
+fn repaired<K: Ordered + Copy + Owned>(
+  rows: [Row<K>],
+  points: [K],
+  owner: Owner,
+  outer: Outer,
+  min_size: Int,
+  open: Open,
+  keep: [K],
+) -> Edges<K> {
+  claim succeeds
+    == (bounds.can_be_edges(points, outer, open) and keep.all(entry => points.has(entry)))
+  claim if succeeds and Edges.new(points, owner, outer, open) returns given {
+    is_repair(result, given, rows.map(row => row.key), min_size, keep)
+  }
+
+  bins.by_edges(rows, row => row.key, points, owner, outer, min_size, open, keep).edges
+}
+
+// All that a comparison of two calls needs to know about each.
+spec fn is_repair<K: Ordered + Copy + Owned>(
+  joined: Edges<K>,
+  given: Edges<K>,
+  keys: [K?],
+  min_size: Int,
+  keep: [K],
+) -> Bool {
+  repair.only_lacks_inner_edges(joined, given)
+    and repair.keeps_cuts(joined, given, keys, min_size, keep)
+    and if min_size <= 0 {
+      identical(joined, given)
+    } else {
+      repair.is_usual_unless_needed(joined, given, keys, min_size, keep)
+    }
+}
+
+// Each entry that's between two of the given bins is still between two bins after repair.
+spec fn is_needless<K: Ordered + Copy + Owned>(
+  keep: [K],
+  given: Edges<K>,
+  usual: Edges<K>,
+) -> Bool {
+  every entry in keep {
+    if given.cuts().has(entry) { usual.cuts().has(entry) }
+  }
+}
+
+spec fn has_same_bins<K: Ordered + Copy + Owned>(a: Edges<K>, b: Edges<K>) -> Bool {
+  a.bin_count() == b.bin_count()
+    and (every index in 0..a.bin_count() { a.range(index) == b.range(index) })
+    and every key: K? { a.place(key) == b.place(key) }
+}
+
+spec fn has_same_outsiders<K: Ordered + Copy + Owned>(a: Edges<K>, b: Edges<K>) -> Bool {
+  every key: K? {
+    if a.place(key) is :bin(_) { b.place(key) is :bin(_) } else { b.place(key) == a.place(key) }
+  }
 }
 
 // There's a minimum size, and that many of the keys in the bins are on each side of the edge.
@@ -95,5 +156,18 @@ proof fn lone_edge_stays<K: Ordered + Copy + Owned>(
     }
 
     prove joined.cuts().has(edge)
+  }
+}
+
+proof fn same_cuts_make_same_bins<K: Ordered + Copy + Owned>(a: Edges<K>, b: Edges<K>) {
+  require a.cuts() == b.cuts(), a.lowest() == b.lowest(), a.highest() == b.highest()
+  require a.owner == b.owner, (a.outer == :excluded) == (b.outer == :excluded)
+
+  claim has_same_bins(a, b)
+
+  prove every index in 0..a.bin_count() { a.range(index) == b.range(index) }
+  prove has_same_outsiders(a, b)
+  prove every key: K? {
+    if key is some(k) and a.place(key) is :bin(index) { b.range(index).has(k) }
   }
 }

@@ -18,6 +18,7 @@ pub fn join_sparse_bins<K: Ordered + Copy + Owned>(
   claim only_lacks_inner_edges(result, edges)
   claim if min_size <= 0 { identical(result, edges) }
   claim keeps_cuts(result, edges, keys, min_size, keep)
+  claim if min_size >= 1 { is_usual_unless_needed(result, edges, keys, min_size, keep) }
 
   // No key moves into the bins or out of them.
   claim every key: K? {
@@ -30,6 +31,7 @@ pub fn join_sparse_bins<K: Ordered + Copy + Owned>(
 
   if min_size <= 0 { return edges }
   sizes = bin_sizes(edges, keys)
+  prove identical(sizes, counts(edges, keys))
   is_kept = kept_breaks(edges, keep)
   breaks = group_breaks(sizes, is_kept, min_size)
   joined = join_groups(edges, breaks)
@@ -103,6 +105,33 @@ spec fn has_room<K: Ordered + Copy + Owned>(
     }
 }
 
+// If the cuts in `keep` are all at the usual breaks, then `joined` is cut at just those breaks.
+pub spec fn is_usual_unless_needed<K: Ordered + Copy + Owned>(
+  joined: Edges<K>,
+  edges: Edges<K>,
+  keys: [K?],
+  min_size: Int,
+  keep: [K],
+) -> Bool {
+  usual = usual_breaks(counts(edges, keys), min_size)
+  (any at, cut in edges.cuts() { keep.has(cut) and not usual.has(at + 1) })
+    or is_cut_at(usual, joined, edges)
+}
+
+spec fn is_cut_at<K: Ordered + Copy + Owned>(
+  breaks: [Int],
+  joined: Edges<K>,
+  edges: Edges<K>,
+) -> Bool {
+  joined.bin_count() == breaks.size - 1 and every i, cut in joined.cuts() {
+    0 < breaks[i + 1] < edges.bin_count() and cut == edges.cuts()[breaks[i + 1] - 1]
+  }
+}
+
+spec fn counts<K: Ordered + Copy + Owned>(edges: Edges<K>, keys: [K?]) -> [Int] {
+  range_list(0, edges.bin_count()).map(index => keys.count(key => edges.place(key) == :bin(index)))
+}
+
 fn bin_sizes<K: Ordered + Copy + Owned>(edges: Edges<K>, keys: [K?]) -> List<Int> {
   claim result.size == edges.bin_count() and result.sum() <= keys.size
   claim every index, size in result { size == keys.count(key => edges.place(key) == :bin(index)) }
@@ -139,6 +168,12 @@ fn group_breaks(sizes: [Int], is_kept: [Bool], min_size: Int) -> List<Int> {
   require is_kept.size == sizes.size + 1
   proved require sizes.sum() <= Int.max_value()
 
+  spec usual = usual_breaks(sizes, min_size)
+  spec keeps_only_usual = every at in 1..sizes.size {
+    if is_kept[at] { usual.has(at) }
+  }
+
+  claim if keeps_only_usual { identical(result, usual) }
   claim are_breaks(result, sizes.size) and result.size <= sizes.size + 1
   claim result.size == 2
     or every i in 1..result.size { sizes[result[i - 1]..result[i]].sum() >= min_size }
@@ -155,10 +190,12 @@ fn group_breaks(sizes: [Int], is_kept: [Bool], min_size: Int) -> List<Int> {
     invariant every i in 1..breaks.size { sizes[breaks[i - 1]..breaks[i]].sum() >= min_size }
     invariant needed > 0 and needed == min_size - sizes[breaks[breaks.size - 1]..index].sum()
     invariant above == sizes[index..].sum()
+    invariant if keeps_only_usual { identical(breaks, closed_breaks(sizes, index, min_size)) }
     invariant every at in 1..=index {
       if is_kept[at] and has_space(at, breaks, sizes, is_kept, min_size) { breaks.has(at) }
     }
 
+    proof closed_when_reached(sizes, index + 1, sizes.size, min_size)
     needed -= size
     above -= size
     last = breaks.size - 1
@@ -179,6 +216,24 @@ fn group_breaks(sizes: [Int], is_kept: [Bool], min_size: Int) -> List<Int> {
   breaks
 }
 
+// The breaks when no edge is kept.
+spec fn usual_breaks(sizes: [Int], min_size: Int) -> [Int] {
+  closed = closed_breaks(sizes, sizes.size, min_size)
+  closed[..max(1, closed.size - 1)] + [sizes.size]
+}
+
+// The breaks of the groups that have closed among the bins before `end`, when no edge is kept.
+spec fn closed_breaks(sizes: [Int], end: Int, min_size: Int) -> [Int] {
+  require 0 <= end <= sizes.size
+  decreases end
+
+  claim result.size >= 1 and every at in result { 0 <= at <= end }
+
+  if end == 0 { return [0] }
+  before = closed_breaks(sizes, end - 1, min_size)
+  if sizes[before[before.size - 1]..end].sum() >= min_size { before + [end] } else { before }
+}
+
 // The bins can fill a group above this break, below it, and between it and each lower one that was
 // kept. This is `has_room` in terms of sizes.
 spec fn has_space(at: Int, breaks: [Int], sizes: [Int], is_kept: [Bool], min_size: Int) -> Bool {
@@ -193,8 +248,7 @@ spec fn has_space(at: Int, breaks: [Int], sizes: [Int], is_kept: [Bool], min_siz
 fn join_groups<K: Ordered + Copy + Owned>(edges: Edges<K>, breaks: [Int]) -> Edges<K> {
   require are_breaks(breaks, edges.bin_count())
 
-  claim result.bin_count() == breaks.size - 1
-  claim every i, cut in result.cuts() { cut == edges.cuts()[breaks[i + 1] - 1] }
+  claim result.bin_count() == breaks.size - 1 and is_cut_at(breaks, result, edges)
   claim only_lacks_inner_edges(result, edges)
   claim every key: K? {
     if edges.place(key) is :bin(_) {
@@ -305,4 +359,42 @@ proof fn room_is_space<K: Ordered + Copy + Owned>(
     sizes_add_up(edges, keys, sizes, lower, at + 1)
     prove keep.has(edges.cuts()[lower - 1]) and joined.cuts().has(edges.cuts()[lower - 1])
   }
+}
+
+// Later bins add no break among the earlier ones.
+proof fn closed_when_reached(sizes: [Int], at: Int, end: Int, min_size: Int) {
+  require 0 <= at <= end <= sizes.size
+  decreases end
+
+  claim if closed_breaks(sizes, end, min_size).has(at) {
+    closed_breaks(sizes, at, min_size).has(at)
+  }
+
+  if at < end { closed_when_reached(sizes, at, end - 1, min_size) }
+}
+
+// Keeping only cuts that repair would have left anyway gives the same cuts as keeping none.
+pub proof fn needless_keep_is_ignored<K: Ordered + Copy + Owned>(
+  kept: Edges<K>,
+  usual: Edges<K>,
+  edges: Edges<K>,
+  keys: [K?],
+  min_size: Int,
+  keep: [K],
+) {
+  require is_usual_unless_needed(kept, edges, keys, min_size, keep)
+  require is_usual_unless_needed(usual, edges, keys, min_size, [])
+  require every entry in keep {
+    if edges.cuts().has(entry) { usual.cuts().has(entry) }
+  }
+
+  claim kept.cuts() == usual.cuts()
+
+  breaks = usual_breaks(counts(edges, keys), min_size)
+  prove is_cut_at(breaks, usual, edges)
+  prove every at, cut in edges.cuts() {
+    if usual.cuts().has(cut) { breaks.has(at + 1) }
+  }
+
+  prove is_cut_at(breaks, kept, edges)
 }
