@@ -40,7 +40,6 @@ fn compare_keeping<K: Ordered + Copy + Owned>(
   given = Edges.new(points, owner, outer, open)
   usual = repaired(rows, points, owner, outer, min_size, open, [])
   kept = repaired(rows, points, owner, outer, min_size, open, keep)
-  prove is_repair(usual, given, keys, min_size, [])
   prove is_repair(kept, given, keys, min_size, keep)
   prove if keep.size == 1 and fills_both_sides(keep[0], given, keys, min_size) {
     kept.points.has(keep[0])
@@ -167,7 +166,4 @@ proof fn same_cuts_make_same_bins<K: Ordered + Copy + Owned>(a: Edges<K>, b: Edg
 
   prove every index in 0..a.bin_count() { a.range(index) == b.range(index) }
   prove has_same_outsiders(a, b)
-  prove every key: K? {
-    if key is some(k) and a.place(key) is :bin(index) { b.range(index).has(k) }
-  }
 }

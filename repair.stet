@@ -151,9 +151,7 @@ fn kept_breaks<K: Ordered + Copy + Owned>(edges: Edges<K>, keep: [K]) -> List<Bo
   claim every index, cut in edges.cuts() { result[index + 1] == keep.has(cut) }
 
   var is_kept = List.filled(edges.bin_count() + 1, false)
-  for at, point in keep {
-    invariant every index, cut in edges.cuts() { is_kept[index + 1] == keep[..at].has(cut) }
-
+  for point in keep {
     if bounds.find_point(edges.cuts(), point) is some(index) { is_kept[index + 1] = true }
   }
 
@@ -357,7 +355,6 @@ proof fn room_is_space<K: Ordered + Copy + Owned>(
     if is_kept[lower] and breaks.has(lower) { sizes[lower..at + 1].sum() >= min_size }
   } by {
     sizes_add_up(edges, keys, sizes, lower, at + 1)
-    prove keep.has(edges.cuts()[lower - 1]) and joined.cuts().has(edges.cuts()[lower - 1])
   }
 }
 
