@@ -38,12 +38,12 @@ Nobody was 65 or over, so that bin joined its neighbor. demo/main.stet is a long
 ## Calls
 | Call | Its edges |
 |-|-|
-| `by_edges(items, key, points, owner, outer, min_size, open)` | Your points, in ascending order. One that's repeated counts once. |
+| `by_edges(items, key, points, owner, outer, min_size, open, keep)` | Your points, in ascending order. One that's repeated counts once. |
 | `by_width(items, key, count, owner, min_size, open, outliers)` | Evenly spaced from the smallest key to the largest, apart from outliers. |
 | `by_count(items, key, count, owner, min_size, open)` | Keys of the items, chosen so that the bins hold about as many each. |
 | `apply(items, key, edges)` | Exactly these. Nothing is derived or repaired. |
 
-`owner`, `outer`, `min_size`, `open` and `outliers` are optional. Each call returns a `Binned`, with `bins` (each has a `range` and `members`), `low`, `high`, `missing` and `edges`. Items are copied, and keep their order in every list.
+`owner`, `outer`, `min_size`, `open`, `keep` and `outliers` are optional. Each call returns a `Binned`, with `bins` (each has a `range` and `members`), `low`, `high`, `missing` and `edges`. Items are copied, and keep their order in every list.
 
 A key can be of any ordered type, including text. A key that's `none` or a NaN is missing. `by_width` needs distances, so its keys are Int, F64, a Decimal, Duration, `time.Milliseconds`, `time.Seconds` or Moment. Convert any other number in the key function, including an Int or a Decimal whose type has a `where`, as in `person => Int(person.age)`.
 
@@ -58,7 +58,7 @@ edges = json.decode<bins.Edges<time.Milliseconds>>(saved)
 ```
 If the field is optional, write `time.Milliseconds(try request.took)`. `apply` takes plain Durations with these edges.
 
-A call fails with a `Problem` if the points are out of order, have a NaN or are too few for a bin, if `count` is less than 1, if `outliers` is negative, or is positive with no open end, or if there's no key to derive edges from. A failure of the key function is passed on.
+A call fails with a `Problem` if the points are out of order, have a NaN or are too few for a bin, if an entry of `keep` isn't one of the points, if `count` is less than 1, if `outliers` is negative, or is positive with no open end, or if there's no key to derive edges from. A failure of the key function is passed on.
 
 ## Boundary rules
 `owner` says which bin holds a key that's exactly on an edge. That leaves one outer edge with no bin on its owner's side, and `outer` settles that one. For the points 0, 18 and 65:
@@ -106,8 +106,27 @@ A range has `from`, `to`, `includes_from` and `includes_to`. An open end is `non
 
 Ten million numbers take under a second to cut into ten bins, and about five seconds for a million bins. `count` has no limit, and `by_width` takes memory for each bin that it makes, even one that repair then joins. So put your own limit on a `count` that comes from outside, since running out of memory stops the program.
 
+## Edges to keep
+Some edges matter more than others. List those points in `keep`, and repair doesn't join bins across them. Bins that are still underfilled just below a kept edge join the bin below, and repair starts afresh above it.
+
+```stet
+ages = [4, 9, 16, 19, 30, 41, 70, 82]
+binned = bins.by_edges(ages, age => age, [0, 13, 18, 25, 65], min_size: 2, open: :high, keep: [18])
+for bin in binned.bins { Console.print("{bin.range.label()}: {bin.members}") }
+```
+```
+0 to under 18: [4, 9, 16]
+18 to under 65: [19, 30, 41]
+65 and over: [70, 82]
+```
+Without `keep`, 16 and 19 would share the bin "13 to under 25".
+- **`min_size` comes first.** If too few items are on one side of a kept edge to fill a bin, it's removed like any other, and the call still succeeds. Of two kept edges with too few items between them, the lower stays. So with only one child, children and adults do share a bin. If that matters, check that an inner edge is still in `binned.edges.points`.
+- **The list** may be in any order, and a repeat counts once. The first entry that equals no point is refused with `kept_edge_not_a_point(index)`, whatever `min_size` is. A NaN equals none. A problem with the points is reported first.
+- **A closed outer edge** may be kept. That changes nothing unless it has a bin to itself, which then stays apart from its neighbor if both can be filled.
+- **The returned edges** don't remember which were kept, and are saved like any others.
+
 ## What's proved
-These are proved for Int and F64 keys, with a key function that reads a field, whichever ends are open (proved.stet).
+These are proved for Int and F64 keys, with a key function that reads a field, whichever ends are open and whichever edges are kept (proved.stet and proved_keeping.stet).
 - Every item lands in exactly one place, in its original order. Its key alone decides the place, so equal keys land together.
 - That place is the one that the table of boundary rules gives, for any points, with a bin beyond the outermost point at an open end.
 - The returned edges are open at just the ends that you asked for, even after repair. No key, now or later, is low or high at an open end, and the range there has no end.
@@ -115,7 +134,9 @@ These are proved for Int and F64 keys, with a key function that reads a field, w
 - Applying the returned edges to the same items gives the same result.
 - Edges strictly increase, and have the `owner` that you asked for.
 - Every bin has at least `min_size` members, unless it's the only one. Repair removes only inner edges, and moves no item into the bins or out of them.
-- `by_edges` succeeds exactly when its points are in order, have no NaN and are enough for a bin. Its edges are those points, less any that repair removes.
+- `by_edges` succeeds exactly when its points are in order, have no NaN and are enough for a bin, and each entry of `keep` is one of them. Its edges are those points, less any that repair removes.
+- A kept edge that's between two bins still is after repair, unless fewer than `min_size` items are in the bins above it, in those below it, or in those between it and a lower kept edge that stayed.
+- Keeping only edges that repair would have left between two bins, or that were never between two, changes no bin. Keeping any edges moves no key, now or later, into the bins or out of them.
 - A recipe makes at most `count` bins, and a closed end is the smallest key or the largest. It leaves no item low or high, not even an outlier, apart from infinite keys in `by_width`, whose closed ends are always finite. It fails only for the reasons above.
 - Each edge of `by_count` is one of the keys, and none of its bins is empty.
 - None of the four calls panics, given enough memory.
@@ -129,10 +150,11 @@ These are proved of `by_width` with no `min_size`, with any open ends and outlie
 Edges that are read from JSON are checked at run time, and refused unless they strictly increase and make a bin.
 
 These are only tested:
-- How near `by_count` comes to equal shares, and which bins repair joins. Both are compared with slow, plain versions.
+- How near `by_count` comes to equal shares, and which bins repair joins, with or without kept edges. Both are compared with slow, plain versions.
+- That repair loses as few kept edges as it can.
 - Where float edges of equal width go, with or without outliers, and that they make as many bins as they should. The proofs alone would allow a single bin.
 - That a recipe's open bins are the same as its closed ones, with the outermost stretched.
 - How ranges print, and their labels.
 - That saved edges keep their open ends and give the same bins when they're loaded, for Int, F64, Decimal, `time.Milliseconds`, `time.Seconds`, Moment and text keys.
-- Which `Problem` a call fails with, how often it calls the key function, and that it passes on that function's failure.
+- Which `Problem` a call fails with and the index that it gives, how often it calls the key function, and that it passes on that function's failure.
 - The first list's rules for other types of key, which run the same code. Text, Decimals and times have tests.
