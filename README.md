@@ -128,18 +128,20 @@ Without `keep`, 16 and 19 would share the bin "13 to under 25".
 ## What's proved
 These are proved for Int and F64 keys, with a key function that reads a field, whichever ends are open and whichever edges are kept (proved.stet and proved_keeping.stet).
 - Every item lands in exactly one place, in its original order. Its key alone decides the place, so equal keys land together.
-- That place is the one that the table of boundary rules gives, for any points, with a bin beyond the outermost point at an open end.
+- A key's place follows the table of boundary rules, for any points. At an open end, there's a bin beyond the outermost point.
 - The returned edges are open at just the ends that you asked for, even after repair. No key, now or later, is low or high at an open end, and the range there has no end.
 - A bin's members are exactly the items whose keys are in its range.
 - Applying the returned edges to the same items gives the same result.
 - Edges strictly increase, and have the `owner` that you asked for.
 - Every bin has at least `min_size` members, unless it's the only one. Repair removes only inner edges, and moves no item into the bins or out of them.
 - `by_edges` succeeds exactly when its points are in order, have no NaN and are enough for a bin, and each entry of `keep` is one of them. Its edges are those points, less any that repair removes.
-- A kept edge that's between two bins still is after repair, unless fewer than `min_size` items are in the bins above it, in those below it, or in those between it and a lower kept edge that stayed.
-- Keeping only edges that repair would have left between two bins, or that were never between two, changes no bin. Keeping any edges moves no key, now or later, into the bins or out of them.
-- A recipe makes at most `count` bins, and a closed end is the smallest key or the largest. It leaves no item low or high, not even an outlier, apart from infinite keys in `by_width`, whose closed ends are always finite. It fails only for the reasons above.
+- Repair doesn't join bins across a kept edge if the bins on each side of it hold at least `min_size` items in all. Below it, they're only counted back to the last kept edge that stayed.
+- If repair wouldn't have joined bins across any of the kept edges anyway, keeping them changes no bin.
+- Keeping edges moves no key, now or later, into the bins or out of them.
+- A recipe makes at most `count` bins, and a closed end is the smallest key or the largest. It leaves no item low or high, not even an outlier. For `by_width`, that's among the finite keys: an infinite key is low or high unless its end is open.
+- A recipe fails only if `count` or `outliers` is refused, or no key is left to derive edges from.
 - Each edge of `by_count` is one of the keys, and none of its bins is empty.
-- None of the four calls panics, given enough memory.
+- None of the four calls panics, given enough memory. For a call that `by_width` refuses, such as one with no keys, that's only tested, whatever the type of key.
 
 These are proved of `by_width` with no `min_size`, with any open ends and outliers, for Int, `Decimal(2)`, Duration, `time.Milliseconds`, `time.Seconds` and Moment keys (proved_widths.stet).
 - The range that it divides goes from the smallest key to the largest, once the outliers are ignored.
@@ -150,9 +152,8 @@ These are proved of `by_width` with no `min_size`, with any open ends and outlie
 Edges that are read from JSON are checked at run time, and refused unless they strictly increase and make a bin.
 
 These are only tested:
-- How near `by_count` comes to equal shares, and which bins repair joins, with or without kept edges. Both are compared with slow, plain versions.
-- That repair loses as few kept edges as it can.
-- Where float edges of equal width go, with or without outliers, and that they make as many bins as they should. The proofs alone would allow a single bin.
+- How near `by_count` comes to equal shares, and where float edges of equal width go, with or without outliers. That includes how many bins they make, since the proofs alone would allow just one.
+- Which bins repair joins, with or without kept edges, and that it loses as few kept edges as it can. Repair and `by_count` are compared with slow, plain versions.
 - That a recipe's open bins are the same as its closed ones, with the outermost stretched.
 - How ranges print, and their labels.
 - That saved edges keep their open ends and give the same bins when they're loaded, for Int, F64, Decimal, `time.Milliseconds`, `time.Seconds`, Moment and text keys.
