@@ -45,3 +45,42 @@ All of it was from programs that import the package by `stet add`.
 `claim never panics` doesn't reach every call that `by_width` refuses. In a scratch copy, `stet prove`
 still passed when `by_width` panicked on no items with a positive `min_size`, and failed when it did
 so on one item. The committed code refuses such calls properly.
+
+## 2027-01-07, second review, of 2754052
+No new bug. The small one above is still there, since no code has changed.
+
+### For the owner to decide
+- **README.md promises more of float edges than NOTES.md does.** It says that an edge is the float
+  nearest to the exact answer if the ends "are decimals of up to 15 digits". NOTES.md counts the
+  digits with both ends written to the same place, and the program follows NOTES.md. So
+  `by_width([0.000001, 500000000.0, 1000000000.0], k => k, 2)` cuts at 500000000, and puts that key
+  in the upper bin. By README.md the edge is 500000000.0000005, and the key is in the lower. With
+  0.00001 as the smallest key, it is. Only a key within rounding of an edge is affected, so it may be
+  just the sentence that should change.
+- **One very long key slows a development build, if it's at a closed end.** Take the million text
+  keys "m0" to "m999999", and one of a million z's. Under `stet run`, `by_count` into ten bins took
+  22 seconds, or 45 with `min_size: 2`. With ten z's, or with both ends open, it took under 0.2.
+  List keys and `stet run --wasm` are slowed too. After `stet build`, each call took about 0.1
+  seconds, so this isn't counted as a bug.
+- **README.md's check for a lost kept edge can't see a lost outer bin.** Keys 4, 9 and 18, cut at 18
+  with `outer: :own_bin, min_size: 2, open: :low, keep: [18]`, make the one bin "18 and under", and
+  18 is still in `edges.points`. README.md only offers that check for an inner edge, but NOTES.md
+  calls a lone point one. This belongs with the open question in NOTES.md.
+
+### What was tried
+Apart from the package's own tests, it was all from programs that import it by `stet add`.
+- Where equal widths cut floats, against exact fractions, in 40,000 ranges with up to 400 bins. They
+  included ranges of one to twelve floats for each bin, which the first review partly left out,
+  subnormals, the largest floats, and decimals of up to 15 digits. Ranges whose bins were at most one
+  float wide weren't compared. The rest had `count` bins, and their only difference is the one above.
+- The package's 138 tests, as JavaScript and as Wasm. All passed.
+- Char, u64, i128, distinct Int, Timestamp, TimeOfDay, Decimal(18), list and odd text keys, with
+  labels and saving. A NaN inside a list, a Box or a Frozen is missing. `by_width` doesn't compile
+  for a key whose type has a `where` of the caller's, so no edge can break one.
+- Edges saved inside another record and a Map, and saved edges with a null, a repeated field, an
+  unknown end or a fraction for an Int. The good ones loaded the same, and the others were refused.
+- Bins as the items of another call, a key function that calls the package, and the largest Int as
+  `count`, `min_size` and `outliers`.
+- Times in plain and development builds, as the points, kept edges and bins were doubled up to
+  80,000. Each took about twice as long as the last. A million float bins took about 0.2 seconds or
+  less to derive, from subnormal ends to the largest.
