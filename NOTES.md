@@ -1,11 +1,7 @@
 # Notes
 
 ## Open questions
-- **What if a kept edge leaves too few items for a bin on one side of it?** Then the edge and
-  `min_size` can't both be had. The ticket says that repair doesn't join across a kept edge, but it
-  doesn't lift rule 6, so rule 6 wins and the edge is lost. Keys 4, 19 and 30, cut at 0, 18 and 65
-  with a minimum size of 2, make the one bin "0 to 65" even if 18 is kept. The same goes for a kept
-  outer edge whose own bin is underfilled. Would you rather have the small bin, or a refusal?
+None.
 
 ## Rules that must always hold
 1. Every item lands in exactly one place: one bin, or the low, high or missing list.
@@ -24,6 +20,8 @@
     the same bins again.
 
 ## Other rules
+- If a kept edge and `min_size` can't both be had, rule 6 wins, with no small bin and no refusal.
+  The same goes for a kept outer edge whose own bin is underfilled.
 - Where rule 6 costs a kept edge, as few are lost as can be. Going up, one is lost if fewer than
   `min_size` items are in the bins above it, or in those below it back to the last kept edge that
   stayed. The bins are then just as if it hadn't been listed.
