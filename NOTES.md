@@ -18,6 +18,8 @@ None.
 10. Keeping only edges that repair would have left anyway changes no bin.
 11. Keeping an edge never moves an item into the bins or out of them, and the returned edges give
     the same bins again.
+12. If repair joins no bins, the returned edges equal those that I'd get with no minimum size.
+13. Given edges come back with my outer rule, unless a closed outer edge lost its own bin.
 
 ## Other rules
 - If a kept edge and `min_size` can't both be had, rule 6 wins, with no small bin and no refusal.

@@ -118,6 +118,7 @@ fn repair_and_distribute<T: Copy, K: Ordered + Copy + Owned>(
   claim result.bins.size <= edges.bin_count()
   claim repair.only_lacks_inner_edges(result.edges, edges)
   claim if min_size <= 0 { identical(result.edges, edges) }
+  claim if result.bins.size == edges.bin_count() { result.edges == edges }
   claim repair.keeps_cuts(result.edges, edges, keys, min_size, keep)
   claim if min_size >= 1 {
     repair.is_usual_unless_needed(result.edges, edges, keys, min_size, keep)

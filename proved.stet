@@ -61,6 +61,12 @@ pub spec fn is_open_at<K: Ordered + Copy + Owned>(binned: Binned<Row<K>, K>, ope
     and (binned.high.is_empty() or not opens_high(open))
 }
 
+// Whether the outer edge has a bin that holds nothing else.
+spec fn has_own_bin<K: Ordered + Copy + Owned>(edges: Edges<K>) -> Bool {
+  range = edges.range(if edges.owner == :above { edges.bin_count() - 1 } else { 0 })
+  range.from is not none and range.from == range.to
+}
+
 spec fn has_key<K: Ordered + Copy + Owned>(rows: [Row<K>], key: K?) -> Bool {
   key is not none and rows.any(row => row.key == key)
 }
@@ -163,9 +169,19 @@ fn by_edges<K: Ordered + Copy + Owned>(
   claim if succeeds and not opens_low(open) { result.edges.points.first() == points.first() }
   claim if succeeds and not opens_high(open) { result.edges.points.last() == points.last() }
   claim if succeeds { result.edges.owner == owner and result.edges.open == open }
-  claim if succeeds { (result.edges.outer == :excluded) == (outer == :excluded) }
   claim if succeeds and min_size <= 0 {
     result.edges.outer == outer and points.all(point => result.edges.points.has(point))
+  }
+
+  // So is the outer rule, unless a closed outer edge has lost its own bin.
+  claim if succeeds and Edges.new(points, owner, outer, open) returns given {
+    result.edges.outer
+      == if has_own_bin(given) and not has_own_bin(result.edges) { :included } else { outer }
+  }
+
+  // If no bins were joined, nothing at all has changed.
+  claim if succeeds and Edges.new(points, owner, outer, open) returns given {
+    if result.bins.size == given.bin_count() { result.edges == given }
   }
 
   bins.by_edges(rows, row => row.key, points, owner, outer, min_size, open, keep)

@@ -17,6 +17,7 @@ pub fn join_sparse_bins<K: Ordered + Copy + Owned>(
   claim result.bin_count() <= edges.bin_count()
   claim only_lacks_inner_edges(result, edges)
   claim if min_size <= 0 { identical(result, edges) }
+  claim if result.bin_count() == edges.bin_count() { result == edges }
   claim keeps_cuts(result, edges, keys, min_size, keep)
   claim if min_size >= 1 { is_usual_unless_needed(result, edges, keys, min_size, keep) }
 

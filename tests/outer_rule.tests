@@ -1,6 +1,6 @@
 // The outer rule that edges come back with.
 import json
-import ../bins { Binned, Edges }
+import ../bins { Binned, Edges, Open, Outer, Owner }
 
 const ages = [4, 9, 19, 30, 70, 82]
 
@@ -41,4 +41,53 @@ test "a recipe's outer edge is included once its own bin is stretched" {
   binned = bins.by_count([1, 2, 5, 5, 5, 5], n => n, 2, min_size: each(0, 2), open: :high)
   expect report(binned) == "1 to under 5 [1, 2]; 5 and over [5, 5, 5, 5]"
   expect binned.edges.outer == :included
+}
+
+// Whether the outer edge has a bin that holds nothing else.
+fn has_own_bin(binned: Binned<Int, Int>) -> Bool {
+  range = binned.bins[if binned.edges.owner == :above { binned.bins.size - 1 } else { 0 }].range
+  range.from is not none and range.from == range.to
+}
+
+// Each way to have up to two each of the keys 0, 1, 2 and 3.
+fn small_worlds() -> List<List<Int>> {
+  List.filled_by(3.pow(4), fill => {
+    [0, 1, 2, 3].flat_map(key => List.filled(fill / 3.pow(key) % 3, key))
+  })
+}
+
+test "given edges only lose their rule along with a bin of the outer edge's own" {
+  (owner, outer, open) = (each(Owner.all), each(Outer.all), each(Open.all))
+  choices: List<List<Int>> = [[], [2], [0, 3], [0, 2, 3]]
+  for points in choices {
+    for keys in small_worlds() {
+      given = bins.by_edges(keys, n => n, points, owner, outer, 0, open) catch :too_few_edges {
+        break
+      }
+
+      for min_size in 1..=3 {
+        binned = bins.by_edges(keys, n => n, points, owner, outer, min_size, open)
+        is_lost = has_own_bin(given) and not has_own_bin(binned)
+        expect binned.edges.outer == if is_lost { :included } else { outer }
+        if binned.bins.size == given.bins.size { expect binned.edges == given.edges }
+      }
+    }
+  }
+}
+
+fn check_recipe(cut: fn(Int) -> Binned<Int, Int> fails bins.Problem) {
+  derived = cut(0)
+  for min_size in 0..=3 {
+    binned = cut(min_size)
+    expect binned.edges.outer == if has_own_bin(binned) { :own_bin } else { :included }
+    if binned.bins.size == derived.bins.size { expect binned.edges == derived.edges }
+  }
+}
+
+test "a recipe's rule says whether its outer edge has a bin to itself" {
+  (owner, open, count) = (each(Owner.all), each(Open.all), each(1..=4))
+  for keys in small_worlds().filter(world => not world.is_empty()) {
+    check_recipe(min_size => bins.by_count(keys, n => n, count, owner, min_size, open))
+    check_recipe(min_size => bins.by_width(keys, n => n, count, owner, min_size, open))
+  }
 }
