@@ -69,6 +69,8 @@ A call fails with a `Problem` if the points are out of order, have a NaN or are 
 | `outer: :excluded` | [0, 18) [18, 65) | (0, 18] (18, 65] |
 | `outer: :own_bin` | [0, 18) [18, 65) [65, 65] | [0, 0] (0, 18] (18, 65] |
 
+Given edges come back with your `outer`, whether or not repair joined any bins. The one exception is a closed outer edge that loses its own bin to repair, whose rule becomes `:included`.
+
 The recipes choose `:included`, or `:own_bin` where a cut falls on the outer edge. So the keys 1, 2, 5, 5, 5, 5 can be cut into [1, 5) and [5, 5], with the edges 1 and 5. Count the bins with `bins.size`, and not from the points.
 
 ## Open ends
@@ -134,6 +136,8 @@ These are proved for Int and F64 keys, with a key function that reads a field, w
 - Applying the returned edges to the same items gives the same result.
 - Edges strictly increase, and have the `owner` that you asked for.
 - Every bin has at least `min_size` members, unless it's the only one. Repair removes only inner edges, and moves no item into the bins or out of them.
+- If repair joins no bins, the returned edges equal those that you'd get with no `min_size`.
+- `by_edges` returns the `outer` that you gave, or `:included` if a closed outer edge lost its own bin.
 - `by_edges` succeeds exactly when its points are in order, have no NaN and are enough for a bin, and each entry of `keep` is one of them. Its edges are those points, less any that repair removes.
 - Repair doesn't join bins across a kept edge if the bins on each side of it hold at least `min_size` items in all. Below it, they're only counted back to the last kept edge that stayed.
 - If repair wouldn't have joined bins across any of the kept edges anyway, keeping them changes no bin.
@@ -154,7 +158,7 @@ Edges that are read from JSON are checked at run time, and refused unless they s
 These are only tested:
 - How near `by_count` comes to equal shares, and where float edges of equal width go, with or without outliers. That includes how many bins they make, since the proofs alone would allow just one.
 - Which bins repair joins, with or without kept edges, and that it loses as few kept edges as it can. Repair and `by_count` are compared with slow, plain versions.
-- That a recipe's open bins are the same as its closed ones, with the outermost stretched.
+- That a recipe's open bins are the same as its closed ones, with the outermost stretched, and which `outer` it returns.
 - How ranges print, and their labels.
 - That saved edges keep their open ends and give the same bins when they're loaded, for Int, F64, Decimal, `time.Milliseconds`, `time.Seconds`, Moment and text keys.
 - Which `Problem` a call fails with and the index that it gives, how often it calls the key function, and that it passes on that function's failure.

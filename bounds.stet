@@ -186,7 +186,7 @@ pub fn spanning<K: Ordered + Copy + Owned>(
     if is_new and is_between(cut, lowest, highest, owner) { cuts.push(cut) }
   }
 
-  from_cuts(lowest, cuts, highest, owner, excludes_outer: false)
+  from_cuts(lowest, cuts, highest, owner, :included)
 }
 
 // Whether each of these cuts makes a bin of its own.
@@ -196,23 +196,28 @@ pub spec fn are_cuts<K: Ordered>(lowest: K, cuts: [K], highest: K, owner: Owner)
 }
 
 // Makes edges from their two ends and the cuts between bins. An end that's none is open. If a cut
-// falls on an end, that end has a bin to itself.
+// falls on an end, that end has a bin to itself, and otherwise the outer rule is `outer`.
 pub fn from_cuts<K: Ordered + Copy + Owned>(
   lowest: K?,
   cuts: [K],
   highest: K?,
   owner: Owner,
-  excludes_outer: Bool,
+  outer: Outer,
 ) -> Edges<K> {
-  require are_ends(lowest, highest, may_be_equal: not excludes_outer)
+  require are_ends(lowest, highest, may_be_equal: outer != :excluded)
+  require if outer == :own_bin {
+    (if owner == :above { highest } else { lowest }) is none
+  }
+
   require every cut in cuts { is_between(cut, lowest, highest, owner) }
   require every i in 1..cuts.size { cuts[i - 1] < cuts[i] }
-  require if excludes_outer {
+  require if outer == :excluded {
     every cut in cuts { lowest != cut and highest != cut }
   }
 
   claim result.lowest() == lowest and result.highest() == highest and result.cuts() == cuts
-  claim result.owner == owner and (result.outer == :excluded) == excludes_outer
+  claim result.owner == owner
+  claim result.outer == outer or (outer == :included and result.has_own_outer_bin())
   claim every point in result.points { point == lowest or point == highest or cuts.has(point) }
 
   var points = List<K>()
@@ -226,15 +231,8 @@ pub fn from_cuts<K: Ordered + Copy + Owned>(
     (none, none) => (Open.both, 0)
   }
 
-  outer: Outer = if excludes_outer {
-    :excluded
-  } else if points.size < cuts.size + closed_ends {
-    :own_bin
-  } else {
-    :included
-  }
-
-  Edges { points, owner, outer, open }
+  has_own_bin = points.size < cuts.size + closed_ends
+  Edges { points, owner, outer: if has_own_bin { :own_bin } else { outer }, open }
 }
 
 // Whether the ends that are closed are in order, and aren't NaNs.
@@ -268,7 +266,17 @@ internal fn Edges.stretched(take self, open: Open) -> Edges<K> {
   if open == :neither { return self }
   lowest = if open.at_low { none } else { @lowest() }
   highest = if open.at_high { none } else { @highest() }
-  from_cuts(lowest, @cuts(), highest, @owner, @outer == :excluded)
+  from_cuts(lowest, @cuts(), highest, @owner, @outer_without_own_bin())
+}
+
+// The outer rule for when the outer edge no longer has a bin to itself. At an open end it never had
+// one, so the rule stays as it was given.
+internal fn Edges.outer_without_own_bin(self) -> Outer {
+  if @has_own_outer_bin() { :included } else { @outer }
+}
+
+internal fn Edges.has_own_outer_bin(self) -> Bool {
+  @outer == :own_bin and not if @owner == :above { @open.at_high } else { @open.at_low }
 }
 
 pub fn Edges.bin_count(self) -> Int {
@@ -391,4 +399,15 @@ pub proof fn bin_counts_cuts<K: Ordered + Copy + Owned>(edges: Edges<K>, key: K?
   claim if key is some(value) and edges.place(key) is :bin(index) {
     every i, cut in edges.cuts() { is_past(value, cut, edges.owner) == (i < index) }
   }
+}
+
+// The ends and the cuts decide the points, and whether the outer edge has its own bin.
+pub proof fn same_cuts_make_same_edges<K: Ordered + Copy + Owned>(a: Edges<K>, b: Edges<K>) {
+  require a.cuts() == b.cuts(), a.lowest() == b.lowest(), a.highest() == b.highest()
+  require a.owner == b.owner, a.outer == b.outer or a.outer == b.outer_without_own_bin()
+
+  claim a == b
+
+  prove a.open == b.open and a.outer == b.outer and a.points.size == b.points.size
+  prove every i, point in a.points { point == b.points[i] }
 }

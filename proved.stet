@@ -206,6 +206,9 @@ fn by_count<K: Ordered + Copy + Owned>(
   claim if succeeds { result.edges.owner == owner and result.edges.open == open }
   claim if succeeds { result.edges.points.all(point => has_key(rows, point)) }
   claim if succeeds { result.bins.all(bin => not bin.members.is_empty()) }
+  claim if succeeds and bins.by_count(rows, row => row.key, count, owner, 0, open) returns derived {
+    if result.bins.size == derived.bins.size { result.edges == derived.edges }
+  }
 
   binned = bins.by_count(rows, row => row.key, count, owner, min_size, open)
   prove every row in rows { binned.edges.place(row.key) is :bin(_) | :missing }
@@ -253,6 +256,11 @@ fn by_width<K: Measure + Ordered + Copy + Owned>(
   claim if succeeds { result.edges.owner == owner and result.edges.open == open }
   claim if succeeds and not opens_low(open) { has_key(rows, result.edges.lowest()) }
   claim if succeeds and not opens_high(open) { has_key(rows, result.edges.highest()) }
+
+  claim if succeeds
+      and bins.by_width(rows, row => row.key, count, owner, 0, open, outliers) returns derived {
+    if result.bins.size == derived.bins.size { result.edges == derived.edges }
+  }
 
   // An infinite key doesn't stretch a closed end to reach it.
   claim if succeeds and result.edges.lowest() is some(end) { end.is_measurable() }

@@ -60,7 +60,8 @@ pub fn join_sparse_bins<K: Ordered + Copy + Owned>(
   joined
 }
 
-// The two have the same ends and boundary rules, and `joined` has no point of its own.
+// The two have the same ends and boundary rules, unless the outer edge has lost its own bin, and
+// `joined` has no point of its own.
 pub spec fn only_lacks_inner_edges<K: Ordered + Copy + Owned>(
   joined: Edges<K>,
   edges: Edges<K>,
@@ -68,7 +69,7 @@ pub spec fn only_lacks_inner_edges<K: Ordered + Copy + Owned>(
   joined.lowest() == edges.lowest()
     and joined.highest() == edges.highest()
     and joined.owner == edges.owner
-    and (joined.outer == :excluded) == (edges.outer == :excluded)
+    and (joined.outer == edges.outer or joined.outer == edges.outer_without_own_bin())
     and every point in joined.points { edges.points.has(point) }
 }
 
@@ -249,6 +250,7 @@ fn join_groups<K: Ordered + Copy + Owned>(edges: Edges<K>, breaks: [Int]) -> Edg
 
   claim result.bin_count() == breaks.size - 1 and is_cut_at(breaks, result, edges)
   claim only_lacks_inner_edges(result, edges)
+  claim if result.bin_count() == edges.bin_count() { result == edges }
   claim every key: K? {
     if edges.place(key) is :bin(_) {
       result.place(key) is :bin(_)
@@ -264,12 +266,26 @@ fn join_groups<K: Ordered + Copy + Owned>(edges: Edges<K>, breaks: [Int]) -> Edg
   }
 
   cuts = List.filled_by(breaks.size - 2, i => edges.cuts()[breaks[i + 1] - 1])
-  joined =
-    bounds.from_cuts(edges.lowest(), cuts, edges.highest(), edges.owner, edges.outer == :excluded)
+  joined = bounds.from_cuts(
+    edges.lowest(),
+    cuts,
+    edges.highest(),
+    edges.owner,
+    edges.outer_without_own_bin(),
+  )
   prove every key: K? {
     if joined.place(key) is :bin(group) { is_in_bins(edges, key, breaks[group], breaks[group + 1]) }
   } by {
     stays_in_group(edges, joined, breaks, key)
+  }
+
+  prove if joined.bin_count() == edges.bin_count() { joined == edges } by {
+    prove every i, at in breaks { at == i } by {
+      breaks_spread(breaks, 0, i)
+      breaks_spread(breaks, i, breaks.size - 1)
+    }
+
+    bounds.same_cuts_make_same_edges(joined, edges)
   }
 
   joined
@@ -306,6 +322,16 @@ proof fn sizes_add_up<K: Ordered + Copy + Owned>(
   claim sizes[start..end].sum() == keys.count(key => is_in_bins(edges, key, start, end))
 
   if start < end { sizes_add_up(edges, keys, sizes, start, end - 1) }
+}
+
+// Each group has at least one bin.
+proof fn breaks_spread(breaks: [Int], start: Int, end: Int) {
+  require 0 <= start <= end < breaks.size, every i in 1..breaks.size { breaks[i - 1] < breaks[i] }
+  decreases end - start
+
+  claim breaks[end] - breaks[start] >= end - start
+
+  if start < end { breaks_spread(breaks, start, end - 1) }
 }
 
 proof fn stays_in_group<K: Ordered + Copy + Owned>(
