@@ -1,0 +1,39 @@
+// A very long key costs about as much at a closed end as a short one does. This runs as a
+// development build, which makes every copy that the code asks for.
+import ../bins { Problem }
+
+fn time_of(key: Text, cut: fn(Text) fails Problem) -> Duration {
+  start = Clock.monotonic()
+  cut(key)
+  Clock.monotonic() - start
+}
+
+// Copying the long key for each item or each bin takes seconds. A busy machine can slow any one
+// call, so there are three tries.
+fn check_time(name: Str, letter: Str, length: Int, cut: fn(Text) fails Problem) {
+  for _ in 0..3 {
+    (short, long) = (time_of(letter.repeat(10), cut), time_of(letter.repeat(length), cut))
+    if long <= short * 2 + 500ms { return }
+    Log.line("{name}: {long} with a long key of {letter}'s, and {short} with a short one")
+  }
+
+  panic("a long key is slow")
+}
+
+// The ticket's million keys, with one more at either end.
+fn check_ten_bins() {
+  keys = List.filled_by(1_000_000, i => "m{i}")
+  sizes = List.filled(5, 100_000) + [100_001] + List.filled(4, 100_000)
+  for letter in ["z", "a"] {
+    for min_size in [0, 2] {
+      check_time("ten bins", letter, 1_000_000, extra => {
+        items = keys + [extra]
+        binned = bins.by_count(items, key => key, 10, min_size: min_size)
+        if binned.bins.map(bin => bin.members.size) != sizes { panic("the sizes are wrong") }
+        if bins.apply(items, key => key, binned.edges) != binned { panic("the bins differ") }
+      })
+    }
+  }
+}
+
+fn main() { check_ten_bins() }
