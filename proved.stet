@@ -332,6 +332,13 @@ pub fn choose_floats(
   _ = by_width(rows, count, edges.owner, min_size, edges.open, outliers)
 }
 
+// Every item's key is placed, so a copy of an edge here would cost its length for each of them.
+pub fn place_text(key: Text?, edges: Edges<Text>) -> Place {
+  claim never allocates
+
+  edges.place(key)
+}
+
 // The claims on by_width call this, so here's what it means.
 pub proof fn only_infinities_and_nan_have_no_measure(whole: Int, float: F64) {
   claim whole.is_measurable()

@@ -1,6 +1,6 @@
 // A very long key costs about as much at a closed end as a short one does. This runs as a
 // development build, which makes every copy that the code asks for.
-import ../bins { Problem }
+import ../bins { Edges, Open, Outer, Owner, Problem }
 
 fn time_of(key: Text, cut: fn(Text) fails Problem) -> Duration {
   start = Clock.monotonic()
@@ -36,4 +36,37 @@ fn check_ten_bins() {
   }
 }
 
-fn main() { check_ten_bins() }
+// Each call is given many items and many bins, with a long key or point at its closed end.
+fn check_every_call(letter: Str, owner: Owner, open: Open, min_size: Int) {
+  (keys, length) = (List.filled_by(20_000, i => "m{i}"), 2_000_000)
+  options = "{owner}, {open} open, min_size {min_size}"
+  check_time("by_count, {options}", letter, length, extra => {
+    _ = bins.by_count(keys + [extra], key => key, keys.size, owner, min_size, open)
+  })
+
+  // Here the end of every share is nearest to the same cut, beside the long key.
+  check_time("by_count of equal keys, {options}", letter, length, extra => {
+    items = List.filled(keys.size, keys[0]) + [extra]
+    _ = bins.by_count(items, key => key, 2_000, owner, min_size, open)
+  })
+
+  sorted = keys.sorted()
+  for outer in Outer.all {
+    check_time("by_edges and apply, {outer}, {options}", letter, length, extra => {
+      points = if extra < sorted[0] { [extra] + sorted } else { sorted + [extra] }
+      _ = bins.by_edges(keys, key => key, points, owner, outer, min_size, open, points)
+      _ = bins.apply(keys, key => key, Edges<Text>.new(points, owner, outer, open))
+    })
+  }
+}
+
+fn main() {
+  for owner in Owner.all {
+    for min_size in [0, 2] {
+      for open in [Open.neither, :low] { check_every_call("z", owner, open, min_size) }
+      for open in [Open.neither, :high] { check_every_call("a", owner, open, min_size) }
+    }
+  }
+
+  check_ten_bins()
+}
