@@ -106,7 +106,7 @@ A range has `from`, `to`, `includes_from` and `includes_to`. An open end is `non
 - **Equal widths of floats.** If the smallest and largest keys are decimals of up to 15 digits, each edge is worked out from those decimals, and is the float nearest to the answer. So it's 0.3 and not 0.30000000000000004, and a key of 0.3 is on it. Between other ends, edges are even to within rounding. With any ends, if a bin would be only a few floats wide, its edges are rounded as those of whole numbers are.
 - **Repair.** Going up from the lowest bin, one with fewer than `min_size` members joins the next. Any that are still underfilled at the top join the bin below. `min_size: 1` removes empty bins. Repair comes last, and counts all the members of an open bin. A bin that's joined with an open one is open, so one bin with no edges may be left.
 
-Ten million numbers take under a second to cut into ten bins, and about five seconds for a million bins. `count` has no limit, and `by_width` takes memory for each bin that it makes, even one that repair then joins. So put your own limit on a `count` that comes from outside, since running out of memory stops the program.
+Ten million numbers take under a second to cut into ten bins, and about five seconds for a million bins. A long key or point costs about the same at a closed end as anywhere else, even in a development build. `count` has no limit, and `by_width` takes memory for each bin that it makes, even one that repair then joins. So put your own limit on a `count` that comes from outside, since running out of memory stops the program.
 
 ## Edges to keep
 Some edges matter more than others. List those points in `keep`, and repair doesn't join bins across them. Bins that are still underfilled just below a kept edge join the bin below, and repair starts afresh above it.
@@ -153,6 +153,8 @@ These are proved of `by_width` with no `min_size`, with any open ends and outlie
 - Any key in that range, now or later, lands where exact, unrounded edges would put it.
 - It fails only if `count` or `outliers` is refused or no key is left, and doesn't panic, given enough memory.
 
+`edges.place` allocates nothing for text keys, so it copies no key or edge.
+
 Edges that are read from JSON are checked at run time, and refused unless they strictly increase and make a bin.
 
 These are only tested:
@@ -160,6 +162,7 @@ These are only tested:
 - Which bins repair joins, with or without kept edges, and that it loses as few kept edges as it can. Repair and `by_count` are compared with slow, plain versions.
 - That a recipe's open bins are the same as its closed ones, with the outermost stretched, and which `outer` it returns.
 - How ranges print, and their labels.
+- That a long text key or point doesn't slow a whole call, which is timed in a development build (test/long_keys.stet).
 - That saved edges keep their open ends and give the same bins when they're loaded, for Int, F64, Decimal, `time.Milliseconds`, `time.Seconds`, Moment and text keys.
 - Which `Problem` a call fails with and the index that it gives, how often it calls the key function, and that it passes on that function's failure.
 - The first list's rules for other types of key, which run the same code. Text, Decimals and times have tests.

@@ -347,12 +347,13 @@ fn Edges.is_last_point_a_cut(self) -> Bool {
   @open.at_high or (@outer == :own_bin and @owner == :above)
 }
 
-// Each end is none if it's open.
-internal fn Edges.lowest(self) -> K? {
+// Each end is none if it's open. They're borrowed, since they may be long and every key is compared
+// with them.
+internal fn Edges.lowest(self) -> read K? {
   if @open.at_low { none } else { @points[0] }
 }
 
-internal fn Edges.highest(self) -> K? {
+internal fn Edges.highest(self) -> read K? {
   if @open.at_high { none } else { @points[@points.size - 1] }
 }
 
@@ -365,7 +366,7 @@ fn Edges.includes_highest(self) -> Bool {
 }
 
 // Whether a cut would put these two ends in different bins. An open end is beyond every cut.
-pub fn is_between<K: Ordered>(cut: K, lowest: K?, highest: K?, owner: Owner) -> Bool {
+pub fn is_between<K: Ordered>(cut: K, lowest: read K?, highest: read K?, owner: Owner) -> Bool {
   if is_nan(cut) { return false }
   if lowest is some(end) and is_past(end, cut, owner) { return false }
   if highest is some(end) and not is_past(end, cut, owner) { return false }

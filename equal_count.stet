@@ -55,7 +55,11 @@ fn chosen_gaps<K: Ordered>(sorted: [K], count: Int) -> List<Int> {
 
   // Shares of one key or less would choose every gap, and there may be a great many of them.
   if gaps.is_empty() or count >= sorted.size { return gaps }
-  List.filled_by(count - 1, i => nearest(gaps, i128(i + 1) * sorted.size, count))
+  var chosen = List.filled_by(count - 1, i => nearest(gaps, i128(i + 1) * sorted.size, count))
+
+  // Many shares may choose one gap, and its key, which may be long, should be copied only once.
+  chosen.dedup()
+  chosen
 }
 
 // Returns the gap that's nearest to numerator / denominator, or the lower of two that tie.
