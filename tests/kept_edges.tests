@@ -124,3 +124,18 @@ test "a problem with the points is reported before one with the edges to keep" {
   expect bins.by_edges(ages, age => age, [0], keep: [21]) fails Problem.too_few_edges
   expect with_open_ends([1.0], [0.0, F64.nan()], [F64.nan()]) fails Problem.edge_is_nan(1)
 }
+
+// README.md's check for whether a kept edge stayed.
+fn stayed(binned: Binned<Int, Int>, edge: Int) -> Bool { binned.edges.points.has(edge) }
+
+test "README.md's check says whether a kept outer edge still has its own bin" {
+  lost = bins.by_edges([4, 9, 18], n => n, [18], :above, :own_bin, 2, :low, [18])
+  expect report(lost) == "18 and under [4, 9, 18]" and not stayed(lost, 18)
+  kept = bins.by_edges([4, 9, 18, 18], n => n, [18], :above, :own_bin, 2, :low, [18])
+  expect report(kept) == "under 18 [4, 9]; 18 [18, 18]" and stayed(kept, 18)
+}
+
+test "README.md's check says whether a kept inner edge stayed" {
+  expect not stayed(bins.by_edges([4, 19, 30], n => n, [0, 18, 65], min_size: 2, keep: [18]), 18)
+  expect stayed(bins.by_edges([4, 9, 19, 30], n => n, [0, 18, 65], min_size: 2, keep: [18]), 18)
+}
