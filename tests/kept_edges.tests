@@ -1,6 +1,6 @@
 // Edges that repair keeps, as a program that imports the package would ask for them.
 import json
-import ../bins { Binned, Edges, Outer, Problem }
+import ../bins { Binned, Edges, Open, Outer, Owner, Problem }
 
 const ages = [4, 9, 16, 19, 30, 41, 70, 82]
 const bands = [0, 13, 18, 25, 65]
@@ -138,4 +138,21 @@ test "README.md's check says whether a kept outer edge still has its own bin" {
 test "README.md's check says whether a kept inner edge stayed" {
   expect not stayed(bins.by_edges([4, 19, 30], n => n, [0, 18, 65], min_size: 2, keep: [18]), 18)
   expect stayed(bins.by_edges([4, 9, 19, 30], n => n, [0, 18, 65], min_size: 2, keep: [18]), 18)
+}
+
+// Two bins meet at an edge if the keys on it and just beside it don't all land in the same one.
+test "README.md's check says whether two bins meet at an edge, under every rule" {
+  (owner, outer, open) = (each(Owner.all), each(Outer.all), each(Open.all))
+  choices: List<List<Int>> = [[18], [0, 18], [0, 18, 65]]
+  for points in choices {
+    _ = Edges<Int>.new(points, owner, outer, open) catch :too_few_edges { continue }
+    for fill in 0..3.pow(5) {
+      keys = [0, 1, 2, 3, 4].flat_map(i => List.filled(fill / 3.pow(i) % 3, [0, 9, 18, 30, 65][i]))
+      for edge in points {
+        binned = bins.by_edges(keys, n => n, points, owner, outer, 2, open, [edge])
+        beside = bins.apply([edge - 1, edge, edge + 1], n => n, binned.edges)
+        expect stayed(binned, edge) == (beside.bins.count(bin => not bin.members.is_empty()) == 2)
+      }
+    }
+  }
 }
