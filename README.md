@@ -122,7 +122,8 @@ for bin in binned.bins { Console.print("{bin.range.label()}: {bin.members}") }
 65 and over: [70, 82]
 ```
 Without `keep`, 16 and 19 would share the bin "13 to under 25".
-- **`min_size` comes first.** If too few items are on one side of a kept edge to fill a bin, it's removed like any other, and the call still succeeds. Of two kept edges with too few items between them, the lower stays. So with only one child, children and adults do share a bin. If that matters, check that an inner edge is still in `binned.edges.points`.
+- **`min_size` comes first.** If too few items are on one side of a kept edge to fill a bin, it's removed like any other, and the call still succeeds. Of two kept edges with too few items between them, the lower stays. So with only one child, children and adults do share a bin.
+- **To check that an edge stayed,** write `binned.bins[1..].any(bin => bin.range.from == edge)`. That's true just if two bins still meet at it, whether it's an inner edge or an outer one with a bin to itself. `edges.points` can't tell you, since a closed outer edge is always there.
 - **The list** may be in any order, and a repeat counts once. The first entry that equals no point is refused with `kept_edge_not_a_point(index)`, whatever `min_size` is. A NaN equals none. A problem with the points is reported first.
 - **A closed outer edge** may be kept. That changes nothing unless it has a bin to itself, which then stays apart from its neighbor if both can be filled.
 - **The returned edges** don't remember which were kept, and are saved like any others.
@@ -161,6 +162,7 @@ These are only tested:
 - How near `by_count` comes to equal shares, and where float edges of equal width go, with or without outliers. That includes how many bins they make, since the proofs alone would allow just one.
 - Which bins repair joins, with or without kept edges, and that it loses as few kept edges as it can. Repair and `by_count` are compared with slow, plain versions.
 - That a recipe's open bins are the same as its closed ones, with the outermost stretched, and which `outer` it returns.
+- The check that a kept edge stayed.
 - How ranges print, and their labels.
 - That a long text key or point doesn't slow a whole call, which is timed in a development build (test/long_keys.stet).
 - That saved edges keep their open ends and give the same bins when they're loaded, for Int, F64, Decimal, `time.Milliseconds`, `time.Seconds`, Moment and text keys.

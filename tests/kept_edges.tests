@@ -126,7 +126,13 @@ test "a problem with the points is reported before one with the edges to keep" {
 }
 
 // README.md's check for whether a kept edge stayed.
-fn stayed(binned: Binned<Int, Int>, edge: Int) -> Bool { binned.edges.points.has(edge) }
+fn stayed(binned: Binned<Int, Int>, edge: Int) -> Bool {
+  binned.bins[1..].any(bin => bin.range.from == edge)
+}
+
+const readme: [u8] = embed "../README.md"
+
+expect readme.contains("`binned.bins[1..].any(bin => bin.range.from == edge)`")
 
 test "README.md's check says whether a kept outer edge still has its own bin" {
   lost = bins.by_edges([4, 9, 18], n => n, [18], :above, :own_bin, 2, :low, [18])
