@@ -38,10 +38,9 @@ None.
 - When two places are equally near to the end of a share, equal counts cut at the lower.
 - In equal counts, `owner` changes the edges but not the members. An infinity is an ordinary key
   there, and may become an edge.
-- The ends of a range of floats count as decimals if neither has over 15 digits when both are
-  written to the same place. Between any other ends, an edge of equal width is moved to a short
-  decimal if one is within its rounding error. It takes the fewest places, from 0 to 12, and never
-  moves by more than a thousandth of a bin's width.
+- If an end of a range of floats has over 15 digits when both are written to the same place, an
+  edge of equal width is moved to a short decimal if one is within its rounding error. It takes the
+  fewest places, from 0 to 12, and never moves by more than a thousandth of a bin's width.
 - Where a range has only a few floats for each bin, an equal part that holds no float gets no bin.
   Floats are twice as far apart above a power of two, so there may then be fewer bins than `count`
   even if there are as many floats.

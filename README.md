@@ -103,7 +103,7 @@ A range has `from`, `to`, `includes_from` and `includes_to`. An open end is `non
 ## Recipes and repair
 - **Equal counts.** Each cut goes between two different keys, as near as it can to the end of its share. Cuts that coincide count once, so repeated values may leave fewer than `count` bins. None is empty.
 - **Equal widths.** For whole numbers, Decimals and times, an edge is rounded so that each key lands where the exact edge would put it. A range with fewer than `count` values gets a bin for each. An infinite key is low or high, unless its end is open.
-- **Equal widths of floats.** If the smallest and largest keys are decimals of up to 15 digits, each edge is worked out from those decimals, and is the float nearest to the answer. So it's 0.3 and not 0.30000000000000004, and a key of 0.3 is on it. Between other ends, edges are even to within rounding. With any ends, if a bin would be only a few floats wide, its edges are rounded as those of whole numbers are.
+- **Equal widths of floats.** If the smallest and largest keys are decimals of up to 15 digits when both are written to the same place, each edge is worked out from those decimals, and is the float nearest to the answer. So it's 0.3 and not 0.30000000000000004, and a key of 0.3 is on it. Between other ends, edges are even to within rounding. For example, 1000000000 has 15 digits when it's written to five places and 16 to six, so two widths from 0.00001 up to it meet at 500000000.000005, but from 0.000001 they meet at 500000000. With any ends, if a bin would be only a few floats wide, its edges are rounded as those of whole numbers are.
 - **Repair.** Going up from the lowest bin, one with fewer than `min_size` members joins the next. Any that are still underfilled at the top join the bin below. `min_size: 1` removes empty bins. Repair comes last, and counts all the members of an open bin. A bin that's joined with an open one is open, so one bin with no edges may be left.
 
 Ten million numbers take under a second to cut into ten bins, and about five seconds for a million bins. A long key or point costs about the same at a closed end as anywhere else, even in a development build. `count` has no limit, and `by_width` takes memory for each bin that it makes, even one that repair then joins. So put your own limit on a `count` that comes from outside, since running out of memory stops the program.

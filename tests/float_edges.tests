@@ -87,6 +87,14 @@ test "a small end's digits are counted from the first of the larger end" {
   expect middle_edge(-19.1, 0.900000000000007) == -9.1
 }
 
+test "a large end's digits are counted to the last place of the smaller end" {
+  sixteen = bins.by_width([0.000001, 500_000_000.0, 1_000_000_000.0], key => key, 2)
+  expect sixteen.edges.points[1] == 500_000_000.0 and sixteen.bins[1].members.has(500_000_000.0)
+  fifteen = bins.by_width([0.00001, 500_000_000.0, 1_000_000_000.0], key => key, 2)
+  expect fifteen.edges.points[1] == 500_000_000.000005
+  expect fifteen.bins[0].members.has(500_000_000.0)
+}
+
 test "of several decimals within the rounding error, an edge moves to the shortest" {
   // Floats are an eighth apart here, and the rounding error is nearly 1.
   expect middle_edge(1e15, 1e15 + 2000.5) == 1e15 + 1000.0
