@@ -173,7 +173,9 @@ test "equal widths are repaired" {
 
 test "equal widths need a key and a positive count" {
   expect by_width(people()[1..2], person => person.age, 4) fails Problem.no_keys
+  expect by_width(List<Int>(), n => n, 3, min_size: 2) fails Problem.no_keys
   expect by_width([1, 2], n => n, -1) fails Problem.count_not_positive(-1)
+  expect by_width([1, 2], n => n, 0) fails Problem.count_not_positive(0)
 }
 
 test "float edges are the short decimals that a person would expect" {
