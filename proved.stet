@@ -1,6 +1,9 @@
 // The package's promises, stated from a caller's side. This file is only here for its proofs. A
 // generic function is proved for the types that it's given, so each call is made with Int and F64
 // keys.
+//
+// Each call has its own `claim never panics`. One on a function that makes several calls would miss
+// whatever comes after a refusal, since that ends the function.
 part proved_keeping, proved_widths
 
 import time
@@ -125,6 +128,7 @@ fn place_of<K: Ordered + Copy + Owned>(key: K, edges: Edges<K>) -> Place {
 }
 
 fn apply<K: Ordered + Copy + Owned>(rows: [Row<K>], edges: Edges<K>) -> Binned<Row<K>, K> {
+  claim never panics
   claim is_partition(result, rows) and matches_ranges(result, rows)
   claim identical(result.edges, edges) and is_open_at(result, edges.open)
 
@@ -158,6 +162,7 @@ fn by_edges<K: Ordered + Copy + Owned>(
   open: Open,
   keep: [K],
 ) -> Binned<Row<K>, K> {
+  claim never panics
   claim succeeds
     == (bounds.can_be_edges(points, outer, open) and keep.all(entry => points.has(entry)))
   claim if succeeds {
@@ -194,6 +199,7 @@ fn by_count<K: Ordered + Copy + Owned>(
   min_size: Int,
   open: Open,
 ) -> Binned<Row<K>, K> {
+  claim never panics
   claim fails == (count < 1 or not rows.any(row => row.key is some(key) and key == key))
   claim if succeeds {
     identical(result, apply(rows, result.edges)) and is_filled(result, min_size)
@@ -246,6 +252,7 @@ fn by_width<K: Measure + Ordered + Copy + Owned>(
   spec ignored = (if opens_low(open) { outliers } else { 0 })
     + if opens_high(open) { outliers } else { 0 }
 
+  claim never panics
   claim fails
     == (count < 1 or outliers < 0 or (outliers > 0 and open == :neither) or finite <= ignored)
   claim if succeeds {

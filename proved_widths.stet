@@ -20,6 +20,7 @@ fn even_edges<K: Measure + Ordered + Copy + Owned>(
   spec below = if opens_low(open) { outliers } else { 0 }
   spec above = if opens_high(open) { outliers } else { 0 }
 
+  claim never panics
   claim fails
     == (count < 1
       or outliers < 0
