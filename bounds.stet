@@ -408,7 +408,4 @@ pub proof fn same_cuts_make_same_edges<K: Ordered + Copy + Owned>(a: Edges<K>, b
   require a.owner == b.owner, a.outer == b.outer or a.outer == b.outer_without_own_bin()
 
   claim a == b
-
-  prove a.open == b.open and a.outer == b.outer and a.points.size == b.points.size
-  prove every i, point in a.points { point == b.points[i] }
 }

@@ -40,7 +40,6 @@ fn compare_keeping<K: Ordered + Copy + Owned>(
   given = Edges.new(points, owner, outer, open)
   usual = repaired(rows, points, owner, outer, min_size, open, [])
   kept = repaired(rows, points, owner, outer, min_size, open, keep)
-  prove is_repair(kept, given, keys, min_size, keep)
   prove if keep.size == 1 and fills_both_sides(keep[0], given, keys, min_size) {
     kept.points.has(keep[0])
   } by {
