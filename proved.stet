@@ -296,6 +296,12 @@ fn by_width<K: Measure + Ordered + Copy + Owned>(
   prove identical(binned.low, rows_at(:low, rows, binned.edges))
   prove identical(binned.high, rows_at(:high, rows, binned.edges))
 
+  // Without these, the last two claims need a long search.
+  prove rows_at(:low, rows, binned.edges)
+    .all(row => row.key is some(key) and not key.is_measurable())
+  prove rows_at(:high, rows, binned.edges)
+    .all(row => row.key is some(key) and not key.is_measurable())
+
   binned
 }
 
