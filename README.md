@@ -146,7 +146,7 @@ These are proved for Int and F64 keys, with a key function that reads a field, w
 - A recipe makes at most `count` bins, and a closed end is the smallest key or the largest. It leaves no item low or high, not even an outlier. For `by_width`, that's among the finite keys: an infinite key is low or high unless its end is open.
 - A recipe fails only if `count` or `outliers` is refused, or no key is left to derive edges from.
 - Each edge of `by_count` is one of the keys, and none of its bins is empty.
-- None of the four calls panics, given enough memory, whether it succeeds or is refused.
+- None of the four calls panics, given enough memory, whether it succeeds or is refused. slow/planted_panics.py checks that this proof reaches the refusals.
 
 These are proved of `by_width` with no `min_size`, with any open ends and outliers, for Int, `Decimal(2)`, Duration, `time.Milliseconds`, `time.Seconds` and Moment keys (proved_widths.stet).
 - The range that it divides goes from the smallest key to the largest, once the outliers are ignored.
