@@ -1,12 +1,12 @@
 // A float key that's on an edge of equal width, as a person would work it out, lands on the side
 // that owns it.
 import ../bins { Owner }
+import ./helpers { Count }
 
 // A float keeps any decimal of up to 15 digits, over this range of sizes.
 type Start = Int where -900_000_000_000_000 <= it <= 900_000_000_000_000
 type Step = Int where 1 <= it <= 4_000_000_000_000
 type Places = Int where -290 <= it <= 300
-type Count = Int where 1 <= it <= 20
 
 // The float that a person gets by writing a decimal down. It's parsed, and not worked out.
 fn written(digits: Int, places: Int) -> F64 {

@@ -1,14 +1,10 @@
 // Edges that repair keeps, as a program that imports the package would ask for them.
 import json
 import ../bins { Binned, Edges, Open, Outer, Owner, Problem }
+import ./helpers { lists_with_up_to_two_of, report }
 
 const ages = [4, 9, 16, 19, 30, 41, 70, 82]
 const bands = [0, 13, 18, 25, 65]
-
-// Lists each bin's label and members.
-fn report<K: Ordered + Copy + Owned + Shown>(binned: Binned<K, K>) -> Text {
-  binned.bins.map(bin => "{bin.range.label()} {bin.members}").join("; ")
-}
 
 fn in_bands(keys: [Int], keep: [Int], min_size: Int = 2) -> Binned<Int, Int> {
   bins.by_edges(keys, age => age, bands, min_size: min_size, open: :high, keep: keep)
@@ -49,8 +45,7 @@ test "a float edge that's owned below is kept between open ends" {
   keys = [50.0, 100.0, 200.0, 300.0, 700.0, F64.nan()]
   points = [100.0, 200.0, 500.0]
   binned = bins.by_edges(keys, x => x, points, :below, min_size: 2, open: :both, keep: [200.0])
-  expect report(binned) == "200 and under [50, 100, 200]; over 200 [300, 700]"
-  expect binned.missing.size == 1 and binned.missing[0].is_nan()
+  expect report(binned) == "200 and under [50, 100, 200]; over 200 [300, 700]; missing [NaN]"
   expect binned.edges.points == [200.0]
 }
 
@@ -63,12 +58,11 @@ test "either zero keeps the other, and the point is returned as it was given" {
 test "keeping a closed outer edge only matters if it has a bin to itself" {
   (keys, outer) = ([-1, 5, 5, 15, 30, 30, 31], each(Outer.own_bin, Outer.included))
   binned = bins.by_edges(keys, n => n, [0, 10, 30], outer: outer, min_size: 2, keep: [30])
-  expect binned.low == [-1] and binned.high == [31]
   expect report(binned)
     == if outer == :own_bin {
-      "0 to under 30 [5, 5, 15]; 30 [30, 30]"
+      "0 to under 30 [5, 5, 15]; 30 [30, 30]; low [-1]; high [31]"
     } else {
-      "0 to under 10 [5, 5]; 10 to 30 [15, 30, 30]"
+      "0 to under 10 [5, 5]; 10 to 30 [15, 30, 30]; low [-1]; high [31]"
     }
 }
 
@@ -152,8 +146,7 @@ test "README.md's check says whether two bins meet at an edge, under every rule"
   choices: List<List<Int>> = [[18], [0, 18], [0, 18, 65]]
   for points in choices {
     _ = Edges<Int>.new(points, owner, outer, open) catch :too_few_edges { continue }
-    for fill in 0..3.pow(5) {
-      keys = [0, 1, 2, 3, 4].flat_map(i => List.filled(fill / 3.pow(i) % 3, [0, 9, 18, 30, 65][i]))
+    for keys in lists_with_up_to_two_of([0, 9, 18, 30, 65]) {
       for edge in points {
         binned = bins.by_edges(keys, n => n, points, owner, outer, 2, open, [edge])
         beside = bins.apply([edge - 1, edge, edge + 1], n => n, binned.edges)

@@ -3,19 +3,11 @@
 import time
 import ../bins { Binned, Open, Outer, Owner, Range }
 import ../equal_width { Measure }
+import ./helpers { Count, MinSize, Small, Usd, ints, lists_with_up_to_two_of, members }
 
-// There are few keys, so that many are equal.
-type Small = Int where -6 <= it <= 6
-type Count = Int where 1 <= it <= 20
-type MinSize = Int where -1 <= it <= 5
-type Usd = Decimal(2)
 type Rate = Decimal(6)
 
-fn members(binned: Binned<Int, Int>) -> List<List<Int>> { binned.bins.map(bin => bin.members) }
-
 fn ranges_of(binned: Binned<Int, Int>) -> List<Range<Int>> { binned.bins.map(bin => bin.range) }
-
-fn ints(keys: [Small]) -> List<Int> { keys.map(key => Int(key)) }
 
 // For each share, tries every key as the start of a bin, and keeps the one that comes nearest.
 fn plain_equal_counts(keys: [Int], count: Int) -> List<List<Int>> {
@@ -309,8 +301,7 @@ test "repair keeps the same edges as a plain version, under every rule" (
 test "repair keeps the same edges as a plain version, however five bins are filled" {
   (owner, min_size) = (each(Owner.all), each(2, 3))
   points = [0, 1, 2, 3, 4]
-  for fill in 0..3.pow(5) {
-    keys = points.flat_map(key => List.filled(fill / 3.pow(key) % 3, key))
+  for keys in lists_with_up_to_two_of(points) {
     for choice in 0..2.pow(5) {
       check_keeping(
         keys,

@@ -1,22 +1,16 @@
 // Bins with open ends, as a program that imports the package would make and report them.
 import json
 import ../bins { Binned, Edges, Open, Outer, Owner, Problem }
-
-// Lists each bin's label and members, and then any low and high items.
-fn report<K: Ordered + Copy + Owned + Shown>(binned: Binned<K, K>) -> Text {
-  var rows = binned.bins.map(bin => "{bin.range.label()} {bin.members}")
-  if not binned.low.is_empty() { rows.push("low {binned.low}") }
-  if not binned.high.is_empty() { rows.push("high {binned.high}") }
-  rows.join("; ")
-}
+import ./helpers { report }
 
 fn reloaded(edges: Edges<Int>) -> Edges<Int> { json.decode<Edges<Int>>(json.encode(edges)) }
 
 test "given edges with both ends open" {
   ages = [7, 18, 34, 65, 130, -1]
   binned = bins.by_edges(ages, age => if age < 0 { none } else { age }, [18, 65], open: :both)
-  expect report(binned) == "under 18 [7]; 18 to under 65 [18, 34]; 65 and over [65, 130]"
-  expect binned.missing == [-1] and binned.edges.points == [18, 65]
+  expect report(binned)
+    == "under 18 [7]; 18 to under 65 [18, 34]; 65 and over [65, 130]; missing [-1]"
+  expect binned.edges.points == [18, 65]
   expect binned.bins.map(bin => "{bin.range}") == ["(.., 18)", "[18, 65)", "[65, ..)"]
   expect binned.bins[0].range.from is none and not binned.bins[0].range.includes_from
   expect binned.bins[2].range.to is none and not binned.bins[2].range.includes_to

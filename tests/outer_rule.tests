@@ -1,13 +1,9 @@
 // The outer rule that edges come back with.
 import json
 import ../bins { Binned, Edges, Open, Outer, Owner }
+import ./helpers { lists_with_up_to_two_of, report }
 
 const ages = [4, 9, 19, 30, 70, 82]
-
-// Lists each bin's label and members.
-fn report(binned: Binned<Int, Int>) -> Text {
-  binned.bins.map(bin => "{bin.range.label()} {bin.members}").join("; ")
-}
 
 test "edges that need no repair keep their rule, with the high end open" {
   binned = bins.by_edges(ages, age => age, [0, 18, 65], :above, :own_bin, 1, :high)
@@ -49,18 +45,11 @@ fn has_own_bin(binned: Binned<Int, Int>) -> Bool {
   range.from is not none and range.from == range.to
 }
 
-// Each way to have up to two each of the keys 0, 1, 2 and 3.
-fn small_worlds() -> List<List<Int>> {
-  List.filled_by(3.pow(4), fill => {
-    [0, 1, 2, 3].flat_map(key => List.filled(fill / 3.pow(key) % 3, key))
-  })
-}
-
 test "given edges only lose their rule along with a bin of the outer edge's own" {
   (owner, outer, open) = (each(Owner.all), each(Outer.all), each(Open.all))
   choices: List<List<Int>> = [[], [2], [0, 3], [0, 2, 3]]
   for points in choices {
-    for keys in small_worlds() {
+    for keys in lists_with_up_to_two_of([0, 1, 2, 3]) {
       given = bins.by_edges(keys, n => n, points, owner, outer, 0, open) catch :too_few_edges {
         break
       }
@@ -86,7 +75,7 @@ fn check_recipe(cut: fn(Int) -> Binned<Int, Int> fails bins.Problem) {
 
 test "a recipe's rule says whether its outer edge has a bin to itself" {
   (owner, open, count) = (each(Owner.all), each(Open.all), each(1..=4))
-  for keys in small_worlds().filter(world => not world.is_empty()) {
+  for keys in lists_with_up_to_two_of([0, 1, 2, 3]).filter(list => not list.is_empty()) {
     check_recipe(min_size => bins.by_count(keys, n => n, count, owner, min_size, open))
     check_recipe(min_size => bins.by_width(keys, n => n, count, owner, min_size, open))
   }

@@ -1,7 +1,6 @@
 // What a range holds, and how it reads as an interval and as a label.
 import ../bins { Range }
-
-type Usd = Decimal(2)
+import ./helpers { Usd }
 
 fn range<K: Copy + Owned>(opening: Str, from: K?, to: K?, closing: Str) -> Range<K> {
   Range { from, to, includes_from: opening == "[", includes_to: closing == "]" }

@@ -3,9 +3,7 @@ import json { Json }
 import time
 import ../bins { Binned, Edges, Open, Owner }
 import ../equal_width { Measure }
-
-type Count = Int where 1 <= it <= 20
-type Usd = Decimal(2)
+import ./helpers { Count, Usd }
 
 data Request { took: Duration? }
 
