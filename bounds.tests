@@ -1,5 +1,3 @@
-import json
-
 fn places(edges: Edges<Int>, keys: [Int]) -> List<Place> { keys.map(key => edges.place(key)) }
 
 test "an edge belongs to the bin above it, and the last bin includes its end" {
@@ -111,65 +109,4 @@ test "an open bin holds an infinity, but no missing key" {
   edges = Edges<F64>.new([0.0], each(Owner.all), each(Outer.all), :both)
   expect edges.place(-F64.infinity()) == :bin(0) and edges.place(F64.infinity()) == :bin(1)
   expect edges.place(none) == :missing and edges.place(F64.nan()) == :missing
-}
-
-test "edges are saved with their open ends" {
-  edges = Edges<Int>.new([18, 65], open: :high)
-  saved = `{"points":[18,65],"owner":"above","outer":"included","open":"high"}`
-  expect json.encode(edges) == saved and json.decode<Edges<Int>>(saved) == edges
-}
-
-test "edges are saved with their boundary rules" {
-  edges = Edges<Int>.new([0, 18, 65], :below, :own_bin)
-  saved = `{"points":[0,18,65],"owner":"below","outer":"own_bin"}`
-  expect json.encode(edges) == saved and json.decode<Edges<Int>>(saved) == edges
-}
-
-test "float edges read back exactly" (points: List<F64>, owner: Owner) {
-  ends: List<F64> = [-F64.infinity(), 1.0 / 3.0, F64.infinity()]
-  edges = Edges<F64>.new((points.filter(x => not x.is_nan()) + ends).sorted(), owner)
-  expect json.decode<Edges<F64>>(json.encode(edges)) == edges
-}
-
-test "saved edges that break a rule are refused" {
-  points = each("[]", "[1]", "[1,1]", "[2,1]", `[1,"NaN"]`)
-  saved = `{"points":` + points + `,"owner":"above","outer":"included"}`
-  expect json.decode<Edges<F64>>(saved) fails json.Error { .. }
-}
-
-// A lone NaN isn't out of order with anything, so only the rule on NaNs can refuse it.
-test "under each boundary rule, saved edges are loaded only if they make a bin" {
-  nan = F64.nan()
-  choices: List<List<F64>> = [[], [1.0], [nan], [1.0, 2.0], [2.0, 1.0], [1.0, 2.0, nan]]
-  points = choices[each(0..choices.size)]
-  (owner, outer) = (each(Owner.all), each(Outer.all))
-  saved = `{"points":`
-    + json.encode(points)
-    + `,"owner":"`
-    + owner.name
-    + `","outer":"`
-    + outer.name
-    + `"}`
-  if points == [1.0, 2.0] or (points == [1.0] and outer == :own_bin) {
-    expect json.decode<Edges<F64>>(saved) == Edges<F64>.new(points, owner, outer)
-  } else {
-    expect json.decode<Edges<F64>>(saved) fails json.Error { .. }
-  }
-}
-
-test "saved open edges are loaded only if they strictly increase and make a bin" {
-  choices: List<List<F64>> = [[], [1.0], [F64.nan()], [1.0, 2.0], [1.0, 1.0], [2.0, 1.0]]
-  points = choices[each(0..choices.size)]
-  (owner, outer, open) = (each(Owner.all), each(Outer.all), each(Open.low, Open.high, Open.both))
-  saved = json.object()
-    .put("points", points)
-    .put("owner", owner.name)
-    .put("outer", outer.name)
-    .put("open", open.name)
-    .finish()
-  if points == [1.0] or points == [1.0, 2.0] or (points.is_empty() and open == :both) {
-    expect json.decode<Edges<F64>>(saved) == Edges<F64>.new(points, owner, outer, open)
-  } else {
-    expect json.decode<Edges<F64>>(saved) fails json.Error { .. }
-  }
 }

@@ -1,5 +1,4 @@
 // Edges that repair keeps, as a program that imports the package would ask for them.
-import json
 import ../bins { Binned, Edges, Open, Outer, Owner, Problem }
 import ./helpers { lists_with_up_to_two_of, report }
 
@@ -18,9 +17,8 @@ test "an underfilled bin just below a kept edge joins the one below it" {
 test "the returned edges don't remember which were kept" {
   edges = in_bands(ages, [18]).edges
   expect edges.points == [0, 18, 65]
-  saved = json.encode(edges)
-  expect saved == json.encode(bins.by_edges(ages, age => age, [0, 18, 65], open: :high).edges)
-  expect report(bins.apply([17, 18], age => age, json.decode<Edges<Int>>(saved)))
+  expect edges == bins.by_edges(ages, age => age, [0, 18, 65], open: :high).edges
+  expect report(bins.apply([17, 18], age => age, edges))
     == "0 to under 18 [17]; 18 to under 65 [18]; 65 and over []"
 }
 

@@ -1,9 +1,6 @@
 // Bins with open ends, as a program that imports the package would make and report them.
-import json
 import ../bins { Binned, Edges, Open, Outer, Owner, Problem }
 import ./helpers { report }
-
-fn reloaded(edges: Edges<Int>) -> Edges<Int> { json.decode<Edges<Int>>(json.encode(edges)) }
 
 test "given edges with both ends open" {
   ages = [7, 18, 34, 65, 130, -1]
@@ -54,16 +51,10 @@ test "a bin that's joined with an open one is open" {
   expect binned.edges.points == [0, 18]
 }
 
-test "repair may leave one bin with no edges, which can be saved and used again" {
+test "repair may leave one bin with no edges, which holds any later key" {
   binned = bins.by_edges([7, 18, 34], n => n, [18, 65], min_size: 2, open: :both)
   expect report(binned) == "any [7, 18, 34]" and binned.edges.points.is_empty()
-  expect report(bins.apply([-1, 130], n => n, reloaded(binned.edges))) == "any [-1, 130]"
-}
-
-test "edges that were saved before ends could be open load as closed" {
-  edges = json.decode<Edges<Int>>(`{"points":[0,18,65],"owner":"above","outer":"included"}`)
-  expect report(bins.apply([-1, 65, 66], n => n, edges))
-    == "0 to under 18 []; 18 to 65 [65]; low [-1]; high [66]"
+  expect report(bins.apply([-1, 130], n => n, binned.edges)) == "any [-1, 130]"
 }
 
 test "equal counts stretch their outermost bins, and later keys land in them" {
@@ -71,7 +62,7 @@ test "equal counts stretch their outermost bins, and later keys land in them" {
   expect report(binned)
     == "under 30 [10, 20]; 30 to under 50 [30, 40]; 50 to under 70 [50, 60]; 70 and over [70, 80]"
   expect binned.edges.points == [30, 50, 70]
-  expect report(bins.apply([1, 900], n => n, reloaded(binned.edges)))
+  expect report(bins.apply([1, 900], n => n, binned.edges))
     == "under 30 [1]; 30 to under 50 []; 50 to under 70 []; 70 and over [900]"
 }
 

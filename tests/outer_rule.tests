@@ -1,5 +1,4 @@
 // The outer rule that edges come back with.
-import json
 import ../bins { Binned, Edges, Open, Outer, Owner }
 import ./helpers { lists_with_up_to_two_of, report }
 
@@ -9,8 +8,6 @@ test "edges that need no repair keep their rule, with the high end open" {
   binned = bins.by_edges(ages, age => age, [0, 18, 65], :above, :own_bin, 1, :high)
   expect report(binned) == "0 to under 18 [4, 9]; 18 to under 65 [19, 30]; 65 and over [70, 82]"
   expect binned.edges == Edges<Int>.new([0, 18, 65], :above, :own_bin, :high)
-  expect json.encode(binned.edges)
-    == `{"points":[0,18,65],"owner":"above","outer":"own_bin","open":"high"}`
 }
 
 test "so do edges that are owned below, with the low end open" {
@@ -22,9 +19,7 @@ test "so do edges that are owned below, with the low end open" {
 test "an open end keeps its rule even if every bin is joined" {
   binned = bins.by_edges(ages, age => age, [18, 65], :above, :own_bin, 3, :both)
   expect report(binned) == "any [4, 9, 19, 30, 70, 82]"
-  saved = json.encode(binned.edges)
-  expect saved == `{"points":[],"owner":"above","outer":"own_bin","open":"both"}`
-  expect bins.apply(ages, age => age, json.decode<Edges<Int>>(saved)) == binned
+  expect binned.edges == Edges<Int>.new([], :above, :own_bin, :both)
 }
 
 test "a closed outer edge that loses its own bin is included" {
