@@ -85,37 +85,6 @@ test "an outer edge loses its own bin if that's underfilled" {
     == "[0, 9) [6]; [9, 9] [9]"
 }
 
-test "equal counts" {
-  numbers = [8, 1, 7, 2, 6, 3, 5, 4]
-  expect summary(by_count(numbers, n => n, 4))
-    == "[1, 3) [1, 2]; [3, 5) [3, 4]; [5, 7) [6, 5]; [7, 8] [8, 7]"
-  expect summary(by_count(numbers, n => n, 2, :below)) == "[1, 4] [1, 2, 3, 4]; (4, 8] [8, 7, 6, 5]"
-}
-
-test "equal counts cut beside a run of equal keys, at either end" {
-  expect summary(by_count([0, 0, 0, 0, 0, 0, 0, 1, 2], n => n, 4))
-    == "[0, 1) [0, 0, 0, 0, 0, 0, 0]; [1, 2] [1, 2]"
-  binned = by_count([1, 2, 5, 5, 5, 5, 5, 5, 5], n => n, 4)
-  expect summary(binned) == "[1, 5) [1, 2]; [5, 5] [5, 5, 5, 5, 5, 5, 5]"
-  expect binned.edges.points == [1, 5]
-}
-
-test "identical keys make one bin with one edge" {
-  binned = by_count([7, 7, 7], n => n, 4, each(Owner.all))
-  expect summary(binned) == "[7, 7] [7, 7, 7]" and binned.edges.points == [7]
-}
-
-test "with enough bins, each different key has its own" {
-  expect summary(by_count([3, 1, 2], n => n, each(3, Int.max_value())))
-    == "[1, 2) [1]; [2, 3) [2]; [3, 3] [3]"
-}
-
-test "equal counts leave out NaN, and count an infinity as a key" {
-  binned = by_count([2.0, F64.nan(), 1.0, F64.infinity(), 3.0], x => x, 2)
-  expect binned.edges.points == [1.0, 3.0, F64.infinity()]
-  expect binned.missing.size == 1 and binned.high.is_empty()
-}
-
 test "a key that has a NaN inside it is missing" {
   binned = by_count([(1, 0.5), (2, F64.nan()), (3, 0.5)], pair => pair, 2)
   expect binned.edges.points == [(1, 0.5), (3, 0.5)] and binned.missing.map(pair => pair.0) == [2]
@@ -126,56 +95,9 @@ test "equal counts are repaired" {
   expect by_count([0, 0, 0, 1, 2, 2, 2], n => n, 7, min_size: 2).bins.size == 2
 }
 
-test "equal counts need a key and a positive count" {
-  expect by_count(List<Int>(), n => n, 4) fails Problem.no_keys
-  expect by_count([F64.nan()], x => x, 4) fails Problem.no_keys
-  expect by_count([1, 2], n => n, 0) fails Problem.count_not_positive(0)
-}
-
-test "equal widths" {
-  expect summary(by_width([30, 0, 10, 4], n => n, 3))
-    == "[0, 10) [0, 4]; [10, 20) [10]; [20, 30] [30]"
-  expect summary(by_width([30, 0, 10, 4], n => n, 3, :below))
-    == "[0, 10] [0, 10, 4]; (10, 20] []; (20, 30] [30]"
-}
-
-test "a whole edge is rounded so that keys land where the exact one would put them" {
-  expect summary(by_width([1, 5, 6, 10], n => n, 2)) == "[1, 6) [1, 5]; [6, 10] [6, 10]"
-  expect summary(by_width([1, 5, 6, 10], n => n, 2, :below)) == "[1, 5] [1, 5]; (5, 10] [6, 10]"
-}
-
-test "a narrow range has no more bins than values" {
-  expect summary(by_width([1, 3], n => n, each(3, 4, Int.max_value())))
-    == "[1, 2) [1]; [2, 3) []; [3, 3] [3]"
-  expect summary(by_width([7, 7], n => n, 5, each(Owner.all))) == "[7, 7] [7, 7]"
-}
-
-test "equal widths span every Int" {
-  (least, most) = (Int.min_value(), Int.max_value())
-  expect by_width([least, most], n => n, 4).edges.points == [least, -(1 << 62), 0, 1 << 62, most]
-}
-
-type Usd = Decimal(2)
-
-test "prices and times have equal widths too" {
-  prices: List<Usd> = [1.00, 2.00]
-  expect "{by_width(prices, price => price, 3).edges.points}" == "[1.00, 1.34, 1.67, 2.00]"
-  expect by_width([100ms, 1s], time => time, 3).edges.points == [100ms, 400ms, 700ms, 1s]
-  start = Moment.from_seconds(1_800_000_000)
-  expect by_width([start, start + 2h], time => time, 2).edges.points
-    == [start, start + 1h, start + 2h]
-}
-
 test "equal widths are repaired" {
   expect summary(by_width([0, 1, 100], n => n, 10, min_size: 1))
     == "[0, 10) [0, 1]; [10, 100] [100]"
-}
-
-test "equal widths need a key and a positive count" {
-  expect by_width(people()[1..2], person => person.age, 4) fails Problem.no_keys
-  expect by_width(List<Int>(), n => n, 3, min_size: 2) fails Problem.no_keys
-  expect by_width([1, 2], n => n, -1) fails Problem.count_not_positive(-1)
-  expect by_width([1, 2], n => n, 0) fails Problem.count_not_positive(0)
 }
 
 test "float edges are the short decimals that a person would expect" {

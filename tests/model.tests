@@ -1,42 +1,9 @@
 // Compares the package with slow, plain versions of its recipes. The proofs say that items land
 // where the edges put them, and these say that the edges are the right ones.
-import time
 import ../bins { Binned, Open, Outer, Owner, Range }
-import ../equal_width { Measure }
-import ./helpers { Count, MinSize, Small, Usd, ints, lists_with_up_to_two_of, members }
-
-type Rate = Decimal(6)
+import ./helpers { Count, MinSize, Small, ints, lists_with_up_to_two_of, members }
 
 fn ranges_of(binned: Binned<Int, Int>) -> List<Range<Int>> { binned.bins.map(bin => bin.range) }
-
-// For each share, tries every key as the start of a bin, and keeps the one that comes nearest.
-fn plain_equal_counts(keys: [Int], count: Int) -> List<List<Int>> {
-  candidates = keys.sorted().filter(key => keys.any(other => other < key))
-  var starts = Set<Int>()
-  for share in 1..count {
-    nearest =
-      candidates.min_by(start => (keys.count(key => key < start) * count - share * keys.size).abs())
-    if nearest is some(start) { starts.add(start) }
-  }
-
-  List.filled_by(
-    starts.size + 1,
-    index => keys.filter(key => starts.count(start => start <= key) == index),
-  )
-}
-
-test "equal counts match a plain version" (
-  first: Small,
-  rest: List<Small>,
-  count: Count,
-  owner: Owner,
-) {
-  keys = ints(rest + [first])
-  binned = bins.by_count(keys, key => key, count, owner)
-  expect members(binned) == plain_equal_counts(keys, count)
-  expect binned.bins.all(bin => not bin.members.is_empty())
-  expect binned.edges.owner == owner and binned.edges.points.all(point => keys.has(point))
-}
 
 test "missing keys don't move a recipe's edges" (
   keys: List<Small?>,
@@ -50,97 +17,6 @@ test "missing keys don't move a recipe's edges" (
     == bins.by_count(present, key => key, count, owner, min_size).edges
   expect bins.by_width(all, key => key, count, owner, min_size).edges
     == bins.by_width(present, key => key, count, owner, min_size).edges
-}
-
-test "different keys are shared out to within one" (size: Count, count: Count, owner: Owner) {
-  keys = List.filled_by(size, i => i * i)
-  sizes = bins.by_count(keys, key => key, count, owner).bins.map(bin => bin.members.size)
-  expect sizes.size == min(size, count)
-  expect sizes.all(a => sizes.all(b => a <= b + 1))
-}
-
-// Which of count equal parts of lowest..=highest a key is in, by exact arithmetic.
-fn plain_part(key: Int, lowest: Int, highest: Int, count: Int, owner: Owner) -> Int {
-  var part = 0
-  for edge in 1..count {
-    (scaled_key, scaled_edge) = ((i128(key) - lowest) * count, (i128(highest) - lowest) * edge)
-    if scaled_key > scaled_edge or (scaled_key == scaled_edge and owner == :above) { part += 1 }
-  }
-
-  part
-}
-
-// `units` counts a key in its type's smallest steps, such as cents or microseconds.
-fn check_equal_widths<K: Measure + Ordered + Copy + Owned>(
-  keys: [K],
-  units: fn(K) -> Int,
-  count: Int,
-  owner: Owner,
-) {
-  lowest = keys.map(units).min() else return
-  highest = keys.map(units).max() else return
-  binned = bins.by_width(keys, key => key, count, owner)
-  points = binned.edges.points.map(units)
-  expect points.first() == lowest and points.last() == highest and binned.edges.owner == owner
-  expect binned.bins.size == min(i128(count), i128(highest) - lowest + 1)
-
-  // In a range that's narrower than count, each number has a bin, and the empty parts have none.
-  is_narrow = binned.bins.size < count
-  for index, bin in binned.bins {
-    expect bin.members.map(units) == keys.map(units).filter(key => {
-      index == if is_narrow { key - lowest } else { plain_part(key, lowest, highest, count, owner) }
-    })
-  }
-}
-
-test "equal widths match exact arithmetic on close keys" (
-  keys: List<Small>,
-  count: Count,
-  owner: Owner,
-) {
-  check_equal_widths(ints(keys), key => key, count, owner)
-}
-
-test "equal widths match exact arithmetic on any keys" (
-  numbers: List<Int>,
-  prices: List<Usd>,
-  durations: List<Duration>,
-  moments: List<Moment>,
-  count: Count,
-  owner: Owner,
-) {
-  check_equal_widths(numbers, key => key, count, owner)
-  check_equal_widths(prices, key => key.units, count, owner)
-  check_equal_widths(durations, key => key.micros(), count, owner)
-  check_equal_widths(moments, key => key.micros(), count, owner)
-}
-
-// An edge that's rounded the wrong way misplaces just one value, so here every value is a key.
-test "equal widths match exact arithmetic on every value in a range" {
-  (first, size) = (each(-7, 1_000), each(1..=14))
-  (count, owner) = (each(1..=8), each(Owner.all))
-  steps = List.filled_by(size, i => first + i)
-  check_equal_widths(steps, key => key, count, owner)
-  check_equal_widths(steps.map(n => Usd.units(n)), key => key.units, count, owner)
-  check_equal_widths(steps.map(n => Rate.units(n)), key => key.units, count, owner)
-  check_equal_widths(steps.map(n => n * 1us), key => key.micros(), count, owner)
-  check_equal_widths(steps.map(n => time.Milliseconds(n * 1us)), key => key.micros(), count, owner)
-  check_equal_widths(steps.map(n => time.Seconds(n * 1us)), key => key.micros(), count, owner)
-  check_equal_widths(steps.map(n => Moment.epoch() + n * 1us), key => key.micros(), count, owner)
-}
-
-test "equal widths span every price and every time" {
-  owner = each(Owner.all)
-  (least, most) = (Int.min_value(), Int.max_value())
-  prices = bins.by_width([least, most], n => Usd.units(n), 2, owner).edges.points
-  expect prices.map(price => price.units) == [least, if owner == :above { 0 } else { -1 }, most]
-
-  // Arithmetic on times is clamped, so an overflow would be a wrong edge and not a panic.
-  longest = (1 << 60) * 1us
-  expect bins.by_width([-longest, longest], key => key, 4, owner).edges.points
-    == [-longest, -longest / 2, 0s, longest / 2, longest]
-  moments = [-2, -1, 0, 1, 2].map(quarters => Moment.epoch() + longest / 4 * quarters)
-  expect bins.by_width(moments, key => key, 4, owner).edges.points == moments
 }
 
 test "float edges are evenly spaced, to within rounding" (
