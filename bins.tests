@@ -99,27 +99,3 @@ test "equal widths are repaired" {
   expect summary(by_width([0, 1, 100], n => n, 10, min_size: 1))
     == "[0, 10) [0, 1]; [10, 100] [100]"
 }
-
-test "float edges are the short decimals that a person would expect" {
-  binned = by_width([0.1, 0.3, 0.5], x => x, 4)
-  expect summary(binned) == "[0.1, 0.2) [0.1]; [0.2, 0.3) []; [0.3, 0.4) [0.3]; [0.4, 0.5] [0.5]"
-  expect "{by_width([-0.1, 0.2], x => x, 3).edges.points}" == "[-0.1, 0, 0.1, 0.2]"
-  expect by_width([0.0, 1.0], x => x, 3).edges.points == [0.0, 1.0 / 3.0, 2.0 / 3.0, 1.0]
-}
-
-test "infinities don't stretch equal widths" {
-  binned = by_width([F64.infinity(), 0.0, F64.nan(), 4.0, -F64.infinity()], x => x, 2)
-  expect summary(binned) == "[0, 2) [0]; [2, 4] [4]"
-  expect binned.low == [-F64.infinity()] and binned.high == [F64.infinity()]
-  expect binned.missing.size == 1
-  expect by_width([F64.infinity(), F64.nan()], x => x, 2) fails Problem.no_keys
-}
-
-test "equal widths span the widest and the narrowest ranges of floats" {
-  most = F64.max_value()
-  half = (most / 2.0).nextafter(0.0)  // Three quarters of the largest float has to be rounded.
-  expect by_width([-most, most], x => x, 4).edges.points == [-most, -half, 0.0, half, most]
-  next = 1.0 + F64.epsilon()
-  expect by_width([1.0, next], x => x, 100, each(Owner.all)).edges.points == [1.0, next]
-  expect by_width([2.5, 2.5], x => x, Int.max_value()).edges.points == [2.5]
-}

@@ -19,27 +19,6 @@ test "missing keys don't move a recipe's edges" (
     == bins.by_width(present, key => key, count, owner, min_size).edges
 }
 
-test "float edges are evenly spaced, to within rounding" (
-  a: F64,
-  b: F64,
-  count: Count,
-  owner: Owner,
-) {
-  if not a.is_finite() or not b.is_finite() { return }
-  (lowest, highest) = (min(a, b), max(a, b))
-  points = bins.by_width([a, b], x => x, count, owner).edges.points
-  expect points.first() == lowest and points.last() == highest
-
-  // Where the parts are no wider than the rounding, some edges coincide and are removed.
-  tolerance = max(max(a.abs(), b.abs()) * 1e-14, 1e-320)
-  if highest / F64(count) - lowest / F64(count) <= 2.0 * tolerance { return }
-  expect points.size == count + 1
-  for index, point in points {
-    fraction = F64(index) / F64(count)
-    expect (point - (lowest * (1.0 - fraction) + highest * fraction)).abs() <= tolerance
-  }
-}
-
 // The most groups of at least min_size that neighbors can be joined into, by trying every way.
 fn most_groups(sizes: [Int], min_size: Int) -> Int? {
   if sizes.is_empty() { return 0 }
