@@ -54,48 +54,7 @@ test "a key's failure is passed on" {
   expect by_edges(["1", "x"], text => read_number(text), [0, 9]) fails Unreadable { text: "x" }
 }
 
-test "an underfilled bin joins the next one up" {
-  binned = by_edges([1, 2, 15, 21, 22, 31, 32], n => n, [0, 10, 20, 30, 40], min_size: 2)
-  expect summary(binned) == "[0, 10) [1, 2]; [10, 30) [15, 21, 22]; [30, 40] [31, 32]"
-  expect binned.edges.points == [0, 10, 30, 40]
-}
-
-test "underfilled bins at the top join the one below" {
-  binned = by_edges([25, 1, 2, 11, 12], n => n, [0, 10, 20, 30, 40], min_size: 2)
-  expect summary(binned) == "[0, 10) [1, 2]; [10, 40] [25, 11, 12]"
-}
-
-test "low, high and missing keys don't fill a bin, and too few items leave one" {
-  binned = by_edges(
-    people(),
-    person => person.age,
-    [0, 18, 65, 120],
-    min_size: each(2, 4, Int.max_value()),
-  )
-  expect binned.edges.points == [0, 120] and names(binned.bins[0].members) == "Ann Cy Di"
-  expect names(binned.low + binned.high + binned.missing) == "Flo Ed Bo"
-}
-
-test "an outer edge loses its own bin if that's underfilled" {
-  expect summary(by_edges([1, 2, 9], n => n, [0, 9], :above, :own_bin, 2)) == "[0, 9] [1, 2, 9]"
-  expect summary(by_edges([0, 1, 2], n => n, [0, 9], :below, :own_bin, 2)) == "[0, 9] [0, 1, 2]"
-  expect summary(by_edges([1, 9], n => n, [0, 5, 9], :above, :own_bin, 1))
-    == "[0, 5) [1]; [5, 9] [9]"
-  expect summary(by_edges([6, 9], n => n, [0, 5, 9], :above, :own_bin, 1))
-    == "[0, 9) [6]; [9, 9] [9]"
-}
-
 test "a key that has a NaN inside it is missing" {
   binned = by_count([(1, 0.5), (2, F64.nan()), (3, 0.5)], pair => pair, 2)
   expect binned.edges.points == [(1, 0.5), (3, 0.5)] and binned.missing.map(pair => pair.0) == [2]
-}
-
-test "equal counts are repaired" {
-  expect by_count([0, 0, 0, 1, 2, 2, 2], n => n, 7, min_size: 2).edges.points == [0, 1, 2]
-  expect by_count([0, 0, 0, 1, 2, 2, 2], n => n, 7, min_size: 2).bins.size == 2
-}
-
-test "equal widths are repaired" {
-  expect summary(by_width([0, 1, 100], n => n, 10, min_size: 1))
-    == "[0, 10) [0, 1]; [10, 100] [100]"
 }

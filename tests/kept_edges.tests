@@ -1,6 +1,7 @@
-// Edges that repair keeps, as a program that imports the package would ask for them.
-import ../bins { Binned, Edges, Open, Outer, Owner, Problem }
-import ./helpers { lists_with_up_to_two_of, report }
+// Which edges repair keeps when it's asked to, and what becomes of those that it can't.
+import ../bins { Binned, Edges, Open, Outer, Owner, Problem, Range }
+import ./helpers { MinSize, Small, ints, lists_with_up_to_two_of, report }
+import ./plain_repair { most_groups, plain_repair, ranges_of }
 
 const ages = [4, 9, 16, 19, 30, 41, 70, 82]
 const bands = [0, 13, 18, 25, 65]
@@ -150,6 +151,86 @@ test "README.md's check says whether two bins meet at an edge, under every rule"
         beside = bins.apply([edge - 1, edge, edge + 1], n => n, binned.edges)
         expect stayed(binned, edge) == (beside.bins.count(bin => not bin.members.is_empty()) == 2)
       }
+    }
+  }
+}
+
+// Splits a row of ranges wherever two of them meet at one of these points.
+fn sections(ranges: [Range<Int>], points: [Int]) -> List<List<Range<Int>>> {
+  var found = List<List<Range<Int>>>()
+  for range in ranges {
+    if found.is_empty() or points.any(point => range.from == point) { found.push([]) }
+    found[found.size - 1].push(range)
+  }
+
+  found
+}
+
+fn whole(section: [Range<Int>]) -> Range<Int> {
+  last = section[section.size - 1]
+  Range { ..section[0], to: last.to, includes_to: last.includes_to }
+}
+
+// The points where one range meets the next.
+fn meeting_points(ranges: [Range<Int>]) -> List<Int> { ranges[1..].filter_map(range => range.from) }
+
+fn check_keeping(
+  keys: [Int],
+  keep: [Int],
+  min_size: Int,
+  cut: fn(Int, [Int]) -> Binned<Int, Int> fails Problem,
+) {
+  (given, usual, binned) = (cut(0, []), cut(min_size, []), cut(min_size, keep))
+
+  // A section between kept edges that can't fill a bin joins its neighbor, as a bin would. Then
+  // each section is repaired by itself.
+  wholes = sections(ranges_of(given), keep).map(section => whole(section))
+  staying = meeting_points(plain_repair(wholes, keys, min_size))
+  expect ranges_of(binned) == sections(ranges_of(given), staying)
+    .flat_map(section => plain_repair(section, keys, min_size))
+
+  // No other choice would save more of the kept edges.
+  sizes = wholes.map(range => keys.count(key => range.has(key)))
+  expect meeting_points(ranges_of(binned)).count(point => keep.has(point))
+    == (most_groups(sizes, min_size) else 1) - 1
+
+  expect binned.bins.size == 1 or binned.bins.all(bin => bin.members.size >= min_size)
+  expect binned.low == usual.low and binned.high == usual.high
+  expect bins.apply(keys, key => key, binned.edges) == binned
+  expect cut(min_size, meeting_points(ranges_of(usual)).filter(point => keep.has(point))) == usual
+}
+
+test "repair keeps the same edges as a plain version, under every rule" (
+  small_keys: List<Small>,
+  inner: [Small; 6],
+  wanted: List<Small>,
+  owner: Owner,
+  outer: Outer,
+  min_size: MinSize,
+  open: Open,
+) {
+  keys = ints(small_keys)
+  points = (ints(inner) + [-4, 4]).sorted()
+  check_keeping(
+    keys,
+    ints(wanted).filter(entry => points.has(entry)),
+    min_size,
+    (size, keep) => bins.by_edges(keys, key => key, points, owner, outer, size, open, keep),
+  )
+}
+
+// Random keys seldom fill a bin on both sides of an underfilled one, so this tries every way.
+test "repair keeps the same edges as a plain version, however five bins are filled" {
+  (owner, min_size) = (each(Owner.all), each(2, 3))
+  points = [0, 1, 2, 3, 4]
+  for keys in lists_with_up_to_two_of(points) {
+    for choice in 0..2.pow(5) {
+      check_keeping(
+        keys,
+        points.filter(point => choice / 2.pow(point) % 2 == 1),
+        min_size,
+        (size, keep) => bins.by_edges(keys, key => key, points, owner, :own_bin, size, keep: keep),
+      )
     }
   }
 }
