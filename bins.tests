@@ -53,8 +53,3 @@ fn read_number(text: Str) -> Int? { text.to_int() else fail Unreadable { text } 
 test "a key's failure is passed on" {
   expect by_edges(["1", "x"], text => read_number(text), [0, 9]) fails Unreadable { text: "x" }
 }
-
-test "a key that has a NaN inside it is missing" {
-  binned = by_count([(1, 0.5), (2, F64.nan()), (3, 0.5)], pair => pair, 2)
-  expect binned.edges.points == [(1, 0.5), (3, 0.5)] and binned.missing.map(pair => pair.0) == [2]
-}

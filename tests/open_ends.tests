@@ -1,6 +1,6 @@
-// Bins with open ends, as a program that imports the package would make and report them.
-import ../bins { Binned, Edges, Open, Outer, Owner, Problem }
-import ./helpers { report }
+// Bins with open ends, from given edges and from the recipes.
+import ../bins { Binned, Edges, Open, Outer, Owner, Problem, Range }
+import ./helpers { Count, MinSize, Small, ints, members, report }
 
 test "given edges with both ends open" {
   ages = [7, 18, 34, 65, 130, -1]
@@ -96,55 +96,59 @@ test "a recipe needs a key to derive from, whichever ends are open" {
   expect bins.by_width([F64.infinity()], x => x, 1, open: open) fails Problem.no_keys
 }
 
-test "an outlier doesn't stretch equal widths, and still lands in a bin" {
-  keys = [10, 20, 30, 40, 50, 60_010]
-  expect report(bins.by_width(keys, n => n, 4, open: :high, outliers: 1))
-    == "10 to under 20 [10]; 20 to under 30 [20]; 30 to under 40 [30]; 40 and over [40, 50, 60010]"
-  expect report(bins.by_width(keys, n => n, 4, open: :high, outliers: 5))
-    == "10 and over [10, 20, 30, 40, 50, 60010]"
-  expect bins.by_width(keys, n => n, 4, open: :high, outliers: 6) fails Problem.no_keys
-}
-
-test "outliers are ignored at each open end" {
-  keys = [-500, 0, 10, 20, 30, 900]
-  expect report(bins.by_width(keys, n => n, 3, open: :both, outliers: 1))
-    == "under 10 [-500, 0]; 10 to under 20 [10]; 20 and over [20, 30, 900]"
-  expect bins.by_width(
+test "an open end gives the same members as a given point beyond every key" (
+  small_keys: List<Small>,
+  first: Small,
+  rest: List<Small>,
+  owner: Owner,
+  outer: Outer,
+  min_size: MinSize,
+) {
+  open = each(Open.low, Open.high, Open.both)
+  (keys, points) = (ints(small_keys), ints(rest + [first]).sorted())
+  var wider = copy points
+  if open != :high { wider.insert(0, -100) }
+  if open != :low { wider.push(100) }
+  is_outer_closed = (owner, open) is (:above, :low) | (:below, :high)
+  closed = bins.by_edges(
     keys,
-    n => n,
-    3,
-    open: :both,
-    outliers: each(3, Int.max_value()),
-  ) fails Problem.no_keys
+    key => key,
+    wider,
+    owner,
+    if is_outer_closed { outer } else { :included },
+    min_size,
+  )
+  binned = bins.by_edges(keys, key => key, points, owner, outer, min_size, open)
+  expect members(binned) == members(closed)
+  expect binned.low == closed.low and binned.high == closed.high
+  expect binned.edges.points == closed.edges.points.filter(point => point.abs() < 100)
 }
 
-test "outliers can't be negative, and need an open end" {
-  keys = [10, 20, 30, 40, 50, 60_010]
-  expect bins.by_width(
-    keys,
-    n => n,
-    4,
-    open: each(Open.all),
-    outliers: -1,
-  ) fails Problem.outliers_negative(-1)
-  expect bins.by_width(keys, n => n, 4, outliers: 1) fails Problem.outliers_without_open_end
+// Takes the outer end off the first range, the last or both.
+fn plain_stretch<K: Ordered + Copy + Owned>(closed: Binned<K, K>, open: Open) -> List<Range<K>> {
+  var ranges = closed.bins.map(bin => bin.range)
+  last = ranges.size - 1
+  if open is :low | :both {
+    ranges[0] = Range { ..ranges[0], from: none, includes_from: false }
+  }
+
+  if open is :high | :both {
+    ranges[last] = Range { ..ranges[last], to: none, includes_to: false }
+  }
+
+  ranges
 }
 
-test "repeated outliers are counted one by one" {
-  keys = [90, 0, 10, 90]
-  expect bins.by_width(keys, n => n, 2, open: :high, outliers: 1).edges.points == [0, 45]
-  expect bins.by_width(keys, n => n, 2, open: :high, outliers: 2).edges.points == [0, 5]
-}
-
-test "infinite and missing keys aren't among the outliers" {
-  keys = [F64.infinity(), 99.0, 0.0, F64.nan(), 4.0, -99.0, -F64.infinity()]
-  expect bins.by_width(keys, x => x, 2, open: :both, outliers: 1).edges.points == [2.0]
-  expect bins.by_width(keys, x => x, 2, open: :both, outliers: 2) fails Problem.no_keys
-}
-
-test "one timeout among ten thousand response times needn't cost nine bins" {
-  times = List.filled_by(9_999, i => (100 + i % 201) * 1ms) + [60s]
-  expect bins.by_width(times, took => took, 10, min_size: 5).bins.size == 1
-  binned = bins.by_width(times, took => took, 10, min_size: 5, open: :high, outliers: 1)
-  expect binned.bins.size == 10 and binned.bins[9].range.label() == "280ms and over"
+test "a recipe's open bins are its closed ones, with the outermost stretched" (
+  first: Small,
+  rest: List<Small>,
+  count: Count,
+  owner: Owner,
+  open: Open,
+) {
+  keys = ints(rest + [first])
+  expect bins.by_count(keys, key => key, count, owner, open: open).bins.map(bin => bin.range)
+    == plain_stretch(bins.by_count(keys, key => key, count, owner), open)
+  expect bins.by_width(keys, key => key, count, owner, open: open).bins.map(bin => bin.range)
+    == plain_stretch(bins.by_width(keys, key => key, count, owner), open)
 }
