@@ -33,6 +33,14 @@ test "the key function's first failure is passed on" {
   }) fails Unreadable { item: 1 }
 }
 
+data NotANumber { text: Text }
+
+fn read_number(text: Str) -> Int? { text.to_int() else fail NotANumber { text } }
+
+test "a key function's failure reaches the caller with its own type" {
+  expect bins.by_edges(["1", "x"], text => read_number(text), [0, 9]) fails NotANumber { text: "x" }
+}
+
 test "the edges to keep are checked before the key function is called" {
   expect bins.by_edges(
     [3],
