@@ -20,7 +20,7 @@ fn check_time(name: Str, letter: Str, length: Int, cut: fn(Text) fails Problem) 
   panic("a long key is slow")
 }
 
-// The ticket's million keys, with one more at either end.
+// Cuts a million short keys into ten bins, with one more key that sorts first or last.
 fn check_ten_bins() {
   keys = List.filled_by(1_000_000, i => "m{i}")
   sizes = List.filled(5, 100_000) + [100_001] + List.filled(4, 100_000)
@@ -54,7 +54,7 @@ fn check_every_call(letter: Str, owner: Owner, open: Open, min_size: Int) {
   for outer in Outer.all {
     check_time("by_edges and apply, {outer}, {options}", letter, length, extra => {
       points = if extra < sorted[0] { [extra] + sorted } else { sorted + [extra] }
-      _ = bins.by_edges(keys, key => key, points, owner, outer, min_size, open, points)
+      _ = bins.by_edges(keys, key => key, points, owner, outer, min_size, open, keep: points)
       _ = bins.apply(keys, key => key, Edges<Text>.new(points, owner, outer, open))
     })
   }

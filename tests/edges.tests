@@ -65,28 +65,28 @@ test "each bin's range shows which edges it owns" {
 
 test "an open end adds a bin, and the outer rule has no effect on it" {
   outer = each(Outer.all)
-  expect ranges(Edges.new([0, 18], :above, outer, :high)) == "[0, 18) [18, ..)"
-  expect ranges(Edges.new([0, 18], :below, outer, :low)) == "(.., 0] (0, 18]"
-  expect ranges(Edges.new([0, 18], :above, outer, :both)) == "(.., 0) [0, 18) [18, ..)"
-  expect ranges(Edges.new([0, 18], :below, outer, :both)) == "(.., 0] (0, 18] (18, ..)"
+  expect ranges(Edges.new([0, 18], :above, outer, open: :high)) == "[0, 18) [18, ..)"
+  expect ranges(Edges.new([0, 18], :below, outer, open: :low)) == "(.., 0] (0, 18]"
+  expect ranges(Edges.new([0, 18], :above, outer, open: :both)) == "(.., 0) [0, 18) [18, ..)"
+  expect ranges(Edges.new([0, 18], :below, outer, open: :both)) == "(.., 0] (0, 18] (18, ..)"
 }
 
 test "one point is enough with one open end, and the outer rule applies at the closed end" {
-  expect ranges(Edges.new([5], :above, :included, :low)) == "(.., 5]"
-  expect ranges(Edges.new([5], :above, :excluded, :low)) == "(.., 5)"
-  expect ranges(Edges.new([5], :above, :own_bin, :low)) == "(.., 5) [5, 5]"
-  expect ranges(Edges.new([5], :below, :included, :high)) == "[5, ..)"
-  expect ranges(Edges.new([5], :below, :excluded, :high)) == "(5, ..)"
-  expect ranges(Edges.new([5], :below, :own_bin, :high)) == "[5, 5] (5, ..)"
+  expect ranges(Edges.new([5], :above, :included, open: :low)) == "(.., 5]"
+  expect ranges(Edges.new([5], :above, :excluded, open: :low)) == "(.., 5)"
+  expect ranges(Edges.new([5], :above, :own_bin, open: :low)) == "(.., 5) [5, 5]"
+  expect ranges(Edges.new([5], :below, :included, open: :high)) == "[5, ..)"
+  expect ranges(Edges.new([5], :below, :excluded, open: :high)) == "(5, ..)"
+  expect ranges(Edges.new([5], :below, :own_bin, open: :high)) == "[5, 5] (5, ..)"
   outer = each(Outer.all)
-  expect ranges(Edges.new([5, 5], :above, outer, :high)) == "[5, ..)"
-  expect ranges(Edges.new([5, 5], :below, outer, :low)) == "(.., 5]"
+  expect ranges(Edges.new([5, 5], :above, outer, open: :high)) == "[5, ..)"
+  expect ranges(Edges.new([5, 5], :below, outer, open: :low)) == "(.., 5]"
 }
 
 test "no point is needed if both ends are open, but a closed end needs one" {
   (owner, outer) = (each(Owner.all), each(Outer.all))
-  expect ranges(Edges.new([], owner, outer, :both)) == "(.., ..)"
-  expect Edges<Int>.new([], owner, outer, each(:low, :high)) fails :too_few_edges
+  expect ranges(Edges.new([], owner, outer, open: :both)) == "(.., ..)"
+  expect Edges<Int>.new([], owner, outer, open: each(:low, :high)) fails :too_few_edges
 }
 
 test "open edges refuse points that are out of order or NaN" {
@@ -96,7 +96,7 @@ test "open edges refuse points that are out of order or NaN" {
 }
 
 test "an open bin holds an infinity, but no missing key" {
-  edges = Edges<F64>.new([0.0], each(Owner.all), each(Outer.all), :both)
+  edges = Edges<F64>.new([0.0], each(Owner.all), each(Outer.all), open: :both)
   expect edges.place(-F64.infinity()) == :bin(0) and edges.place(F64.infinity()) == :bin(1)
   expect edges.place(none) == :missing and edges.place(F64.nan()) == :missing
 }

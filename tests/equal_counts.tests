@@ -7,7 +7,7 @@ test "equal counts share out the keys, whichever side owns the edges" {
   numbers = [8, 1, 7, 2, 6, 3, 5, 4]
   expect report(bins.by_count(numbers, n => n, 4))
     == "1 to under 3 [1, 2]; 3 to under 5 [3, 4]; 5 to under 7 [6, 5]; 7 to 8 [8, 7]"
-  expect report(bins.by_count(numbers, n => n, 2, :below))
+  expect report(bins.by_count(numbers, n => n, 2, owner: :below))
     == "1 to 4 [1, 2, 3, 4]; over 4 to 8 [8, 7, 6, 5]"
 }
 

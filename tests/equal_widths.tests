@@ -9,17 +9,17 @@ type Rate = Decimal(6)
 test "equal widths divide the range of the keys, whichever side owns the edges" {
   expect report(bins.by_width([30, 0, 10, 4], n => n, 3))
     == "0 to under 10 [0, 4]; 10 to under 20 [10]; 20 to 30 [30]"
-  expect report(bins.by_width([30, 0, 10, 4], n => n, 3, :below))
+  expect report(bins.by_width([30, 0, 10, 4], n => n, 3, owner: :below))
     == "0 to 10 [0, 10, 4]; over 10 to 20 []; over 20 to 30 [30]"
 }
 
 test "a whole edge is rounded so that keys land where the exact one would put them" {
   expect report(bins.by_width([1, 5, 6, 10], n => n, 2)) == "1 to under 6 [1, 5]; 6 to 10 [6, 10]"
-  expect report(bins.by_width([1, 5, 6, 10], n => n, 2, :below))
+  expect report(bins.by_width([1, 5, 6, 10], n => n, 2, owner: :below))
     == "1 to 5 [1, 5]; over 5 to 10 [6, 10]"
 }
 
-test "a narrow range has no more bins than values" {
+test "equal widths of a narrow range make no more bins than it has values" {
   expect report(bins.by_width([1, 3], n => n, each(3, 4, Int.max_value())))
     == "1 to under 2 [1]; 2 to under 3 []; 3 [3]"
   expect report(bins.by_width([7, 7], n => n, 5, each(Owner.all))) == "7 [7, 7]"

@@ -126,13 +126,13 @@ test "if an end is off by a rounding, edges still move to decimals of up to twel
   expect bins.by_width(ends, key => key, 10).edges.points[..10] == decimals[..10]
 }
 
-test "a small end's digits are counted from the first of the larger end" {
+test "in a float range, a small end's digits are counted from the first of the larger end" {
   expect middle_edge(0.90000000000001, 1.1) == 1.000000000000005
   expect middle_edge(0.900000000000001, 19.1) == 10.0
   expect middle_edge(-19.1, 0.900000000000007) == -9.1
 }
 
-test "a large end's digits are counted to the last place of the smaller end" {
+test "in a float range, a large end's digits are counted to the last place of the smaller end" {
   sixteen = bins.by_width([0.000001, 500_000_000.0, 1_000_000_000.0], key => key, 2)
   expect sixteen.edges.points[1] == 500_000_000.0 and sixteen.bins[1].members.has(500_000_000.0)
   fifteen = bins.by_width([0.00001, 500_000_000.0, 1_000_000_000.0], key => key, 2)
@@ -145,13 +145,13 @@ test "of several decimals within the rounding error, an edge moves to the shorte
   expect middle_edge(1e15, 1e15 + 2000.5) == 1e15 + 1000.0
 }
 
-test "an edge moves no further than its rounding error" {
+test "a float edge moves no further than its rounding error to be a short decimal" {
   (sign, epsilon) = (each(1.0, -1.0), F64.epsilon())
   expect middle_edge(0.0, sign * (1.0 + 8.0 * epsilon)) == sign * 0.5
   expect middle_edge(0.0, sign * (1.0 + 10.0 * epsilon)) == sign * (0.5 + 5.0 * epsilon)
 }
 
-test "an edge moves no further than a thousandth of a bin" {
+test "a float edge moves no further than a thousandth of a bin to be a short decimal" {
   // Each middle is two floats above 1, which is within its rounding error.
   epsilon = F64.epsilon()
   middle = 1.0 + 2.0 * epsilon
@@ -159,7 +159,7 @@ test "an edge moves no further than a thousandth of a bin" {
   expect middle_edge(middle - 1999.0 * epsilon, middle + 1999.0 * epsilon) == middle
 }
 
-test "an edge doesn't move to a decimal of thirteen places" {
+test "a float edge doesn't move to a decimal of thirteen places" {
   (twelve, thirteen) = (written(123_456_789_012, 12), written(1_234_567_890_123, 13))
   expect middle_edge(0.0, 2.0 * twelve.nextafter(1.0)) == twelve
   expect middle_edge(0.0, 2.0 * thirteen.nextafter(1.0)) == thirteen.nextafter(1.0)

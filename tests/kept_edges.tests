@@ -43,12 +43,13 @@ test "the edges to keep may be in any order, and repeated" {
 test "a float edge that's owned below is kept between open ends" {
   keys = [50.0, 100.0, 200.0, 300.0, 700.0, F64.nan()]
   points = [100.0, 200.0, 500.0]
-  binned = bins.by_edges(keys, x => x, points, :below, min_size: 2, open: :both, keep: [200.0])
+  binned =
+    bins.by_edges(keys, x => x, points, owner: :below, min_size: 2, open: :both, keep: [200.0])
   expect report(binned) == "200 and under [50, 100, 200]; over 200 [300, 700]; missing [NaN]"
   expect binned.edges.points == [200.0]
 }
 
-test "either zero keeps the other, and the point is returned as it was given" {
+test "keeping -0.0 keeps the point 0.0, which is returned as it was given" {
   keys = [-3.0, -2.0, -0.5, 1.0, 2.0]
   binned = bins.by_edges(keys, x => x, [-1.0, 0.0], min_size: 2, open: :both, keep: [-0.0])
   expect binned.edges.points.map(point => point.bits()) == [0]
@@ -85,27 +86,28 @@ test "of two kept edges with too few items between them, the lower stays" {
 }
 
 test "a kept outer edge loses its own bin if that's underfilled" {
-  expect report(bins.by_edges([1, 2, 9], n => n, [0, 9], :above, :own_bin, 2, keep: [9]))
+  expect report(bins.by_edges([1, 2, 9], n => n, [0, 9], outer: :own_bin, min_size: 2, keep: [9]))
     == "0 to 9 [1, 2, 9]"
-  expect report(bins.by_edges([0, 1, 2], n => n, [0, 9], :below, :own_bin, 2, keep: [0]))
-    == "0 to 9 [0, 1, 2]"
+  expect report(
+    bins.by_edges([0, 1, 2], n => n, [0, 9], owner: :below, outer: :own_bin, min_size: 2, keep: [0])
+  ) == "0 to 9 [0, 1, 2]"
 }
 
-test "the first entry that isn't a point is refused, whatever the minimum size" {
+test "the first edge to keep that isn't a point is refused, whatever the minimum size" {
   min_size = each(2, 0, -1)
   expect in_bands(ages, [18, 21, 99], min_size) fails Problem.kept_edge_not_a_point(1)
   expect in_bands(ages, [65, 65, 99, -1], min_size) fails Problem.kept_edge_not_a_point(2)
 }
 
 fn with_open_ends<K: Ordered + Copy + Owned>(keys: [K], points: [K], keep: [K]) -> Binned<K, K> {
-  bins.by_edges(keys, key => key, points, :below, min_size: 2, open: :both, keep: keep)
+  bins.by_edges(keys, key => key, points, owner: :below, min_size: 2, open: :both, keep: keep)
 }
 
 test "nothing can be kept if there are no points" {
   expect with_open_ends(ages, [], [18]) fails Problem.kept_edge_not_a_point(0)
 }
 
-test "a NaN equals no point, even inside a tuple" {
+test "an edge to keep that has a NaN is refused, even inside a tuple" {
   (keys, points) = ([50.0, 100.0, 200.0, 300.0, 700.0, F64.nan()], [100.0, 200.0, 500.0])
   expect with_open_ends(keys, points, [F64.nan()]) fails Problem.kept_edge_not_a_point(0)
   (pairs, keep) = ([(1, 0.5), (2, 0.5)], [(1, 0.5), (2, F64.nan())])
@@ -128,9 +130,18 @@ const readme: [u8] = embed "../README.md"
 expect readme.contains("`binned.bins[1..].any(bin => bin.range.from == edge)`")
 
 test "README.md's check says whether a kept outer edge still has its own bin" {
-  lost = bins.by_edges([4, 9, 18], n => n, [18], :above, :own_bin, 2, :low, [18])
+  lost =
+    bins.by_edges([4, 9, 18], n => n, [18], outer: :own_bin, min_size: 2, open: :low, keep: [18])
   expect report(lost) == "18 and under [4, 9, 18]" and not stayed(lost, 18)
-  kept = bins.by_edges([4, 9, 18, 18], n => n, [18], :above, :own_bin, 2, :low, [18])
+  kept = bins.by_edges(
+    [4, 9, 18, 18],
+    n => n,
+    [18],
+    outer: :own_bin,
+    min_size: 2,
+    open: :low,
+    keep: [18],
+  )
   expect report(kept) == "under 18 [4, 9]; 18 [18, 18]" and stayed(kept, 18)
 }
 
@@ -147,7 +158,8 @@ test "README.md's check says whether two bins meet at an edge, under every rule"
     _ = Edges<Int>.new(points, owner, outer, open) catch :too_few_edges { continue }
     for keys in lists_with_up_to_two_of([0, 9, 18, 30, 65]) {
       for edge in points {
-        binned = bins.by_edges(keys, n => n, points, owner, outer, 2, open, [edge])
+        binned =
+          bins.by_edges(keys, n => n, points, owner, outer, min_size: 2, open: open, keep: [edge])
         beside = bins.apply([edge - 1, edge, edge + 1], n => n, binned.edges)
         expect stayed(binned, edge) == (beside.bins.count(bin => not bin.members.is_empty()) == 2)
       }
@@ -229,7 +241,15 @@ test "repair keeps the same edges as a plain version, however five bins are fill
         keys,
         points.filter(point => choice / 2.pow(point) % 2 == 1),
         min_size,
-        (size, keep) => bins.by_edges(keys, key => key, points, owner, :own_bin, size, keep: keep),
+        (size, keep) => bins.by_edges(
+          keys,
+          key => key,
+          points,
+          owner,
+          outer: :own_bin,
+          min_size: size,
+          keep: keep,
+        ),
       )
     }
   }

@@ -2,7 +2,7 @@
 import ../bins { Binned, Edges, Open, Outer, Owner, Problem, Range }
 import ./helpers { Count, MinSize, Small, ints, members, report }
 
-test "given edges with both ends open" {
+test "given edges with both ends open gain a bin at each end" {
   ages = [7, 18, 34, 65, 130, -1]
   binned = bins.by_edges(ages, age => if age < 0 { none } else { age }, [18, 65], open: :both)
   expect report(binned)
@@ -14,11 +14,11 @@ test "given edges with both ends open" {
 }
 
 test "the owner holds an outermost point that an open end has made an inner edge" {
-  expect report(bins.by_edges([7, 18, 34, 65, 130], n => n, [18, 65], :below, open: :both))
+  expect report(bins.by_edges([7, 18, 34, 65, 130], n => n, [18, 65], owner: :below, open: :both))
     == "18 and under [7, 18]; over 18 to 65 [34, 65]; over 65 [130]"
 }
 
-test "text has open ends too" {
+test "text keys can have open ends" {
   names: List<Text> = ["Ann", "Mo", "Zed"]
   binned = bins.by_edges(names, name => name, ["M"], open: :both)
   expect binned.bins.map(bin => "{bin.range.label()}: {bin.members.join(" ")}")
@@ -27,17 +27,17 @@ test "text has open ends too" {
 
 test "the outer rule applies if its end is closed" {
   keys = [-1, 0, 18, 70]
-  expect report(bins.by_edges(keys, n => n, [0, 18], :below, :included, open: :high))
+  expect report(bins.by_edges(keys, n => n, [0, 18], owner: :below, outer: :included, open: :high))
     == "0 to 18 [0, 18]; over 18 [70]; low [-1]"
-  expect report(bins.by_edges(keys, n => n, [0, 18], :below, :excluded, open: :high))
+  expect report(bins.by_edges(keys, n => n, [0, 18], owner: :below, outer: :excluded, open: :high))
     == "over 0 to 18 [18]; over 18 [70]; low [-1, 0]"
-  expect report(bins.by_edges(keys, n => n, [0, 18], :below, :own_bin, open: :high))
+  expect report(bins.by_edges(keys, n => n, [0, 18], owner: :below, outer: :own_bin, open: :high))
     == "0 [0]; over 0 to 18 [18]; over 18 [70]; low [-1]"
 }
 
 test "the outer rule has no effect if its end is open" {
   expect report(
-    bins.by_edges([-1, 0, 18, 70], n => n, [0, 18], :above, each(Outer.all), open: :high)
+    bins.by_edges([-1, 0, 18, 70], n => n, [0, 18], outer: each(Outer.all), open: :high)
   ) == "0 to under 18 [0]; 18 and over [18, 70]; low [-1]"
 }
 
@@ -115,8 +115,8 @@ test "an open end gives the same members as a given point beyond every key" (
     key => key,
     wider,
     owner,
-    if is_outer_closed { outer } else { :included },
-    min_size,
+    outer: if is_outer_closed { outer } else { :included },
+    min_size: min_size,
   )
   binned = bins.by_edges(keys, key => key, points, owner, outer, min_size, open)
   expect members(binned) == members(closed)

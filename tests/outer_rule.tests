@@ -4,26 +4,41 @@ import ./helpers { lists_with_up_to_two_of, report }
 
 const ages = [4, 9, 19, 30, 70, 82]
 
-test "edges that need no repair keep their rule, with the high end open" {
-  binned = bins.by_edges(ages, age => age, [0, 18, 65], :above, :own_bin, 1, :high)
+test "edges that need no repair keep their outer rule, with the high end open" {
+  binned = bins.by_edges(ages, age => age, [0, 18, 65], outer: :own_bin, min_size: 1, open: :high)
   expect report(binned) == "0 to under 18 [4, 9]; 18 to under 65 [19, 30]; 65 and over [70, 82]"
-  expect binned.edges == Edges<Int>.new([0, 18, 65], :above, :own_bin, :high)
+  expect binned.edges == Edges<Int>.new([0, 18, 65], :above, :own_bin, open: :high)
 }
 
-test "so do edges that are owned below, with the low end open" {
-  binned = bins.by_edges(ages, age => age, [18, 65, 120], :below, :own_bin, 1, :low)
+test "edges that are owned below and need no repair keep their outer rule, with the low end open" {
+  binned = bins.by_edges(
+    ages,
+    age => age,
+    [18, 65, 120],
+    owner: :below,
+    outer: :own_bin,
+    min_size: 1,
+    open: :low,
+  )
   expect report(binned) == "18 and under [4, 9]; over 18 to 65 [19, 30]; over 65 to 120 [70, 82]"
-  expect binned.edges == Edges<Int>.new([18, 65, 120], :below, :own_bin, :low)
+  expect binned.edges == Edges<Int>.new([18, 65, 120], :below, :own_bin, open: :low)
 }
 
-test "an open end keeps its rule even if every bin is joined" {
-  binned = bins.by_edges(ages, age => age, [18, 65], :above, :own_bin, 3, :both)
+test "an open end keeps its outer rule even if every bin is joined" {
+  binned = bins.by_edges(ages, age => age, [18, 65], outer: :own_bin, min_size: 3, open: :both)
   expect report(binned) == "any [4, 9, 19, 30, 70, 82]"
-  expect binned.edges == Edges<Int>.new([], :above, :own_bin, :both)
+  expect binned.edges == Edges<Int>.new([], :above, :own_bin, open: :both)
 }
 
 test "a closed outer edge that loses its own bin is included" {
-  binned = bins.by_edges([4, 9, 19, 30, 65], age => age, [18, 65], :above, :own_bin, 2, :low)
+  binned = bins.by_edges(
+    [4, 9, 19, 30, 65],
+    age => age,
+    [18, 65],
+    outer: :own_bin,
+    min_size: 2,
+    open: :low,
+  )
   expect report(binned) == "under 18 [4, 9]; 18 to 65 [19, 30, 65]"
   expect binned.edges.outer == :included
 }
@@ -40,15 +55,13 @@ fn has_own_bin(binned: Binned<Int, Int>) -> Bool {
   range.from is not none and range.from == range.to
 }
 
-test "given edges only lose their rule along with a bin of the outer edge's own" {
+test "given edges only lose their outer rule along with a bin of the outer edge's own" {
   (owner, outer, open) = (each(Owner.all), each(Outer.all), each(Open.all))
   choices: List<List<Int>> = [[], [2], [0, 3], [0, 2, 3]]
   for points in choices {
+    _ = Edges<Int>.new(points, owner, outer, open) catch :too_few_edges { continue }
     for keys in lists_with_up_to_two_of([0, 1, 2, 3]) {
-      given = bins.by_edges(keys, n => n, points, owner, outer, 0, open) catch :too_few_edges {
-        break
-      }
-
+      given = bins.by_edges(keys, n => n, points, owner, outer, open: open)
       for min_size in 1..=3 {
         binned = bins.by_edges(keys, n => n, points, owner, outer, min_size, open)
         is_lost = has_own_bin(given) and not has_own_bin(binned)
@@ -68,7 +81,7 @@ fn check_recipe(cut: fn(Int) -> Binned<Int, Int> fails bins.Problem) {
   }
 }
 
-test "a recipe's rule says whether its outer edge has a bin to itself" {
+test "a recipe's outer rule says whether its outer edge has a bin to itself" {
   (owner, open, count) = (each(Owner.all), each(Open.all), each(1..=4))
   for keys in lists_with_up_to_two_of([0, 1, 2, 3]).filter(list => not list.is_empty()) {
     check_recipe(min_size => bins.by_count(keys, n => n, count, owner, min_size, open))

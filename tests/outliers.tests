@@ -84,7 +84,7 @@ test "outliers give the edges that the other keys would, and then count in repai
   }
 
   edges = bins.by_width(kept, key => key, count, owner, open: open).edges
-  expect bins.by_width(keys, key => key, count, owner, 0, open, outliers)
+  expect bins.by_width(keys, key => key, count, owner, min_size: 0, open: open, outliers: outliers)
     == bins.apply(keys, key => key, edges)
   check_repair(
     keys,

@@ -21,7 +21,7 @@ test "a range of one value is labeled by that value" {
   expect both_forms(range<Int>("(", 5, 5, "]")) == "(5, 5] is over 5 to 5"
 }
 
-test "the five open forms" {
+test "each of the five open ranges has an interval and a label" {
   expect both_forms(range<Int>("(", none, 18, ")")) == "(.., 18) is under 18"
   expect both_forms(range<Int>("(", none, 18, "]")) == "(.., 18] is 18 and under"
   expect both_forms(range<Int>("[", 65, none, ")")) == "[65, ..) is 65 and over"

@@ -26,11 +26,14 @@ test "low, high and missing keys don't fill a bin, and too few items leave one" 
 }
 
 test "an outer edge loses its own bin if that's underfilled" {
-  expect report(bins.by_edges([1, 2, 9], n => n, [0, 9], :above, :own_bin, 2)) == "0 to 9 [1, 2, 9]"
-  expect report(bins.by_edges([0, 1, 2], n => n, [0, 9], :below, :own_bin, 2)) == "0 to 9 [0, 1, 2]"
-  expect report(bins.by_edges([1, 9], n => n, [0, 5, 9], :above, :own_bin, 1))
+  expect report(bins.by_edges([1, 2, 9], n => n, [0, 9], outer: :own_bin, min_size: 2))
+    == "0 to 9 [1, 2, 9]"
+  expect report(
+    bins.by_edges([0, 1, 2], n => n, [0, 9], owner: :below, outer: :own_bin, min_size: 2)
+  ) == "0 to 9 [0, 1, 2]"
+  expect report(bins.by_edges([1, 9], n => n, [0, 5, 9], outer: :own_bin, min_size: 1))
     == "0 to under 5 [1]; 5 to 9 [9]"
-  expect report(bins.by_edges([6, 9], n => n, [0, 5, 9], :above, :own_bin, 1))
+  expect report(bins.by_edges([6, 9], n => n, [0, 5, 9], outer: :own_bin, min_size: 1))
     == "0 to under 9 [6]; 9 [9]"
 }
 

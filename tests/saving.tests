@@ -120,7 +120,7 @@ test "the edges of durations are saved in the unit that the key names, to the mi
   expect bins.apply(requests, request => request.took, loaded) == in_ms
   expect loaded.place(133_333us) == :bin(0) and loaded.place(133_334us) == :bin(1)
 
-  in_seconds = bins.by_width(requests, request => time.Seconds(try request.took), 3, :below)
+  in_seconds = bins.by_width(requests, request => time.Seconds(try request.took), 3, owner: :below)
   expect json.encode(in_seconds.edges)
     == `{"points":[0.1,0.133333,0.166666,0.2],"owner":"below","outer":"included"}`
 }
