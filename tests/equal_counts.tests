@@ -19,6 +19,13 @@ test "equal counts cut beside a run of equal keys, at either end" {
   expect binned.edges.points == [1, 5]
 }
 
+test "of two cuts that are equally near to a share's end, equal counts take the lower" {
+  expect report(bins.by_count([3, 1, 2], n => n, 2)) == "1 to under 2 [1]; 2 to 3 [3, 2]"
+  below = bins.by_count([3, 1, 2], n => n, 2, owner: :below)
+  expect report(below) == "1 [1]; over 1 to 3 [3, 2]"
+  expect below.edges.points == [1, 3] and below.edges.outer == :own_bin
+}
+
 test "equal counts of identical keys make one bin with one edge" {
   binned = bins.by_count([7, 7, 7], n => n, 4, each(Owner.all))
   expect report(binned) == "7 [7, 7, 7]" and binned.edges.points == [7]

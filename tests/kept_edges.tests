@@ -1,6 +1,6 @@
 // Which edges repair keeps when it's asked to, and what becomes of those that it can't.
 import ../bins { Binned, Edges, Open, Outer, Owner, Problem, Range }
-import ./helpers { MinSize, Small, ints, lists_with_up_to_two_of, report }
+import ./helpers { MinSize, Small, Usd, ints, lists_with_up_to_two_of, report }
 import ./plain_repair { most_groups, plain_repair, ranges_of }
 
 const ages = [4, 9, 16, 19, 30, 41, 70, 82]
@@ -72,6 +72,20 @@ test "a text edge is kept" {
     bins.by_edges(names, name => name, ["G", "M", "T"], min_size: 2, open: :both, keep: ["M"])
   expect binned.bins.map(bin => "{bin.range.label()}: {bin.members.join(" ")}")
     == ["under M: Ann Bo Hal", "M and over: Mo Zed"]
+}
+
+test "a price edge is kept, and the outer edge stays excluded" {
+  prices: List<Usd> = [1.00, 4.99, 5.00, 9.99, 10.00, 25.00, 30.00, 50.00]
+  points: List<Usd> = [0.00, 5.00, 10.00, 20.00, 50.00]
+  kept = bins.by_edges(prices, price => price, points, outer: :excluded, min_size: 2, keep: [20.00])
+  expect report(kept)
+    == "0.00 to under 5.00 [1.00, 4.99]; 5.00 to under 20.00 [5.00, 9.99, 10.00]; "
+      + "20.00 to under 50.00 [25.00, 30.00]; high [50.00]"
+  expect kept.edges.outer == :excluded
+
+  none_kept = bins.by_edges(prices, price => price, points, outer: :excluded, min_size: 2)
+  expect none_kept.edges.points == [0.00, 5.00, 10.00, 50.00]
+  expect none_kept.high == [50.00] and none_kept.edges.outer == :excluded
 }
 
 test "a kept edge is lost if too few items are on one side of it to fill a bin" {

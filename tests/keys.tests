@@ -41,16 +41,18 @@ test "a key function's failure reaches the caller with its own type" {
   expect bins.by_edges(["1", "x"], text => read_number(text), [0, 9]) fails NotANumber { text: "x" }
 }
 
+// A call that reached this key function would fail with Unreadable, and not with a Problem.
+fn unreadable(item: Int) -> Int? { fail Unreadable { item } }
+
 test "the edges to keep are checked before the key function is called" {
-  expect bins.by_edges(
-    [3],
-    item => {
-      if item == 3 { fail Unreadable { item } }
-      item
-    },
-    [0, 2, 9],
-    keep: [5],
-  ) fails Problem.kept_edge_not_a_point(0)
+  expect bins.by_edges([3], unreadable, [0, 2, 9], keep: [5]) fails Problem.kept_edge_not_a_point(0)
+}
+
+test "the count and then the outliers are checked before the key function is called" {
+  expect bins.by_width([1, 2], unreadable, 0, outliers: -1) fails Problem.count_not_positive(0)
+  expect bins.by_width([1, 2], unreadable, 2, outliers: -1) fails Problem.outliers_negative(-1)
+  expect bins.by_width([1, 2], unreadable, 2, outliers: 1) fails Problem.outliers_without_open_end
+  expect bins.by_width([1, 2], unreadable, 2) fails Unreadable { item: 1 }
 }
 
 test "a key that has a NaN inside it is missing" {

@@ -30,6 +30,14 @@ test "an open end keeps its outer rule even if every bin is joined" {
   expect binned.edges == Edges<Int>.new([], :above, :own_bin, open: :both)
 }
 
+test "edges that differ only in an open end's outer rule give the same bins, but aren't equal" {
+  included = Edges<Int>.new([0, 18], outer: :included, open: :high)
+  excluded = Edges<Int>.new([0, 18], outer: :excluded, open: :high)
+  expect included != excluded
+  expect report(bins.apply([-1, 0, 18, 70], n => n, each(included, excluded)))
+    == "0 to under 18 [0]; 18 and over [18, 70]; low [-1]"
+}
+
 test "a closed outer edge that loses its own bin is included" {
   binned = bins.by_edges(
     [4, 9, 19, 30, 65],

@@ -25,6 +25,13 @@ test "outliers are ignored at each open end" {
   ) fails Problem.no_keys
 }
 
+test "with only the low end open, no outlier is ignored at the high end" {
+  binned = bins.by_width([-500, 0, 10, 20, 30], n => n, 3, owner: :below, open: :low, outliers: 1)
+  expect report(binned) == "10 and under [-500, 0, 10]; over 10 to 20 [20]; over 20 to 30 [30]"
+  expect report(bins.apply([-9999, 31], n => n, binned.edges))
+    == "10 and under [-9999]; over 10 to 20 []; over 20 to 30 []; high [31]"
+}
+
 test "outliers can't be negative, and need an open end" {
   keys = [10, 20, 30, 40, 50, 60_010]
   expect bins.by_width(

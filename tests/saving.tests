@@ -52,6 +52,21 @@ test "saved edges that name no open end load as closed" {
     == "0 to under 18 []; 18 to 65 [65]; low [-1]; high [66]"
 }
 
+test "saved edges that say that neither end is open load, and are saved again without it" {
+  saved = `{"points":[0,18],"owner":"above","outer":"included","open":"neither"}`
+  expect json.encode(json.decode<Edges<Int>>(saved))
+    == `{"points":[0,18],"owner":"above","outer":"included"}`
+}
+
+test "saved edges with an unknown end, no owner or a fraction for an Int are refused" {
+  saved = each(
+    `{"points":[0,18],"owner":"above","outer":"included","open":"top"}`,
+    `{"points":[0,18],"outer":"included"}`,
+    `{"points":[0,18.5],"owner":"above","outer":"included"}`,
+  )
+  expect json.decode<Edges<Int>>(saved) fails json.Error { .. }
+}
+
 test "saved edges load only if they strictly increase, have no NaN and make a bin" {
   nan = F64.nan()
 
