@@ -9,6 +9,8 @@ pub module
 import ./bounds
 import ./equal_count
 import ./equal_width { Measure }
+import ./problems
+import ./ranges
 import ./repair
 
 pub type Edges<K: Ordered + Copy + Owned> = bounds.Edges<K>
@@ -16,8 +18,8 @@ pub type Open = bounds.Open
 pub type Owner = bounds.Owner
 pub type Outer = bounds.Outer
 pub type Place = bounds.Place
-pub type Problem = bounds.Problem
-pub type Range<K> = bounds.Range<K>
+pub type Problem = problems.Problem
+pub type Range<K> = ranges.Range<K>
 
 pub data Bin<T, K> { range: Range<K>, members: List<T> }
 
