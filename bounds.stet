@@ -29,6 +29,22 @@ pub table Open | at_low: Bool | at_high: Bool {
   both         | true         | true
 }
 
+type End = low | high
+
+// Whether the outer edge is at this end. An open end has no edge, so it may be at neither.
+inline fn is_outer_edge_at(end: End, owner: Owner, open: Open) -> Bool {
+  match end {
+    :low => owner == :below and not open.at_low
+    :high => owner == :above and not open.at_high
+  }
+}
+
+// Whether these rules give the outer edge a bin to itself.
+fn gives_own_bin(owner: Owner, outer: Outer, open: Open) -> Bool {
+  outer == :own_bin
+    and (is_outer_edge_at(:low, owner, open) or is_outer_edge_at(:high, owner, open))
+}
+
 // Where a key belongs. Bins are numbered from 0.
 pub type Place = missing | low | bin(Int) | high
 
@@ -100,10 +116,6 @@ pub spec fn can_be_edges<K: Ordered>(points: [K], outer: Outer, open: Open) -> B
     and (open != :neither or outer == :own_bin or points[0] < points[points.size - 1])
 }
 
-internal fn Edges.has_own_outer_bin(self) -> Bool {
-  @outer == :own_bin and not if @owner == :above { @open.at_high } else { @open.at_low }
-}
-
 pub fn Edges.bin_count(self) -> Int {
   // Each open end adds a bin, and so does an outer edge that has its own, if its end is closed.
   spec is_outer_closed = not if @owner == :above { @open.at_high } else { @open.at_low }
@@ -157,19 +169,11 @@ pub fn Edges.place(self, key: K?) -> Place {
   :bin(@cuts().partition_point(cut => is_past(value, cut, @owner)))
 }
 
-// The edges that have a bin on both sides.
+// The outermost point is a cut too if there's a bin beyond it, which is open or is the point's own.
 internal fn Edges.cuts(self) -> [K] {
-  start = if @is_first_point_a_cut() { 0 } else { 1 }
-  end = if @is_last_point_a_cut() { @points.size } else { @points.size - 1 }
+  start = if @open.at_low or @has_rule_at(:own_bin, :low) { 0 } else { 1 }
+  end = if @open.at_high or @has_rule_at(:own_bin, :high) { @points.size } else { @points.size - 1 }
   @points[start..end]
-}
-
-fn Edges.is_first_point_a_cut(self) -> Bool {
-  @open.at_low or (@outer == :own_bin and @owner == :below)
-}
-
-fn Edges.is_last_point_a_cut(self) -> Bool {
-  @open.at_high or (@outer == :own_bin and @owner == :above)
 }
 
 // Each end is none if it's open. They're borrowed, since they may be long and every key is compared
@@ -182,13 +186,17 @@ internal fn Edges.highest(self) -> read K? {
   if @open.at_high { none } else { @points[@points.size - 1] }
 }
 
-fn Edges.includes_lowest(self) -> Bool {
-  not @open.at_low and (@owner == :above or @outer != :excluded)
+fn Edges.includes_lowest(self) -> Bool { not @open.at_low and not @has_rule_at(:excluded, :low) }
+
+fn Edges.includes_highest(self) -> Bool { not @open.at_high and not @has_rule_at(:excluded, :high) }
+
+// Whether this is the outer rule, and it has its effect at this end. This and `is_outer_edge_at`
+// are inline because they're asked for every key, and a development build would make each call.
+inline fn Edges.has_rule_at(self, rule: Outer, end: End) -> Bool {
+  @outer == rule and is_outer_edge_at(end, @owner, @open)
 }
 
-fn Edges.includes_highest(self) -> Bool {
-  not @open.at_high and (@owner == :below or @outer != :excluded)
-}
+internal fn Edges.has_own_outer_bin(self) -> Bool { gives_own_bin(@owner, @outer, @open) }
 
 // Whether a key belongs on the upper side of an edge.
 fn is_past<K: Ordered>(key: K, edge: K, owner: Owner) -> Bool {

@@ -34,8 +34,10 @@ pub spec fn are_cuts<K: Ordered>(lowest: K, cuts: [K], highest: K, owner: Owner)
     and every i in 1..cuts.size { cuts[i - 1] < cuts[i] }
 }
 
-// Makes edges from their two ends and the cuts between bins. An end that's none is open. If a cut
-// falls on an end, that end has a bin to itself, and otherwise the outer rule is `outer`.
+// Makes edges from their two ends and the cuts between bins. An end that's none is open.
+//
+// A closed outer edge has a bin to itself just if a cut falls on it. So if `outer` asks for such a
+// bin and there's no such cut, the edge is included. In any other case the rule is `outer`.
 pub fn from_cuts<K: Ordered + Copy + Owned>(
   lowest: K?,
   cuts: [K],
@@ -44,10 +46,6 @@ pub fn from_cuts<K: Ordered + Copy + Owned>(
   outer: Outer,
 ) -> Edges<K> {
   require are_ends(lowest, highest, may_be_equal: outer != :excluded)
-  require if outer == :own_bin {
-    (if owner == :above { highest } else { lowest }) is none
-  }
-
   require every cut in cuts { is_between(cut, lowest, highest, owner) }
   require every i in 1..cuts.size { cuts[i - 1] < cuts[i] }
   require if outer == :excluded {
@@ -56,7 +54,9 @@ pub fn from_cuts<K: Ordered + Copy + Owned>(
 
   claim result.lowest() == lowest and result.highest() == highest and result.cuts() == cuts
   claim result.owner == owner
-  claim result.outer == outer or (outer == :included and result.has_own_outer_bin())
+  claim result.outer == outer
+    or (outer == :included and result.has_own_outer_bin())
+    or (result.outer == :included and gives_own_bin(owner, outer, result.open))
   claim every point in result.points { point == lowest or point == highest or cuts.has(point) }
 
   var points = List<K>()
@@ -70,8 +70,16 @@ pub fn from_cuts<K: Ordered + Copy + Owned>(
     (none, none) => (Open.both, 0)
   }
 
-  has_own_bin = points.size < cuts.size + closed_ends
-  Edges { points, owner, outer: if has_own_bin { :own_bin } else { outer }, open }
+  is_cut_on_an_end = points.size < cuts.size + closed_ends
+  rule: Outer = if is_cut_on_an_end {
+    :own_bin
+  } else if gives_own_bin(owner, outer, open) {
+    :included
+  } else {
+    outer
+  }
+
+  Edges { points, owner, outer: rule, open }
 }
 
 // Whether the ends that are closed are in order, and aren't NaNs.
@@ -105,13 +113,10 @@ internal fn Edges.stretched(take self, open: Open) -> Edges<K> {
   if open == :neither { return self }
   lowest = if open.at_low { none } else { @lowest() }
   highest = if open.at_high { none } else { @highest() }
-  from_cuts(lowest, @cuts(), highest, @owner, @outer_without_own_bin())
-}
 
-// The outer rule for when the outer edge no longer has a bin to itself. At an open end it never had
-// one, so the rule stays as it was given.
-internal fn Edges.outer_without_own_bin(self) -> Outer {
-  if @has_own_outer_bin() { :included } else { @outer }
+  // If the outer edge's own bin is stretched, it's an ordinary open bin, and the rule goes with it.
+  // If it isn't, the cut on that edge brings the rule back.
+  from_cuts(lowest, @cuts(), highest, @owner, if @outer == :own_bin { :included } else { @outer })
 }
 
 // Whether a cut would put these two ends in different bins. An open end is beyond every cut.

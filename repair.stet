@@ -69,7 +69,7 @@ pub spec fn only_lacks_inner_edges<K: Ordered + Copy + Owned>(
   joined.lowest() == edges.lowest()
     and joined.highest() == edges.highest()
     and joined.owner == edges.owner
-    and (joined.outer == edges.outer or joined.outer == edges.outer_without_own_bin())
+    and (joined.outer == edges.outer or (edges.has_own_outer_bin() and joined.outer == :included))
     and every point in joined.points { edges.points.has(point) }
 }
 
@@ -266,13 +266,7 @@ fn join_groups<K: Ordered + Copy + Owned>(edges: Edges<K>, breaks: [Int]) -> Edg
   }
 
   cuts = List.filled_by(breaks.size - 2, i => edges.cuts()[breaks[i + 1] - 1])
-  joined = bounds.from_cuts(
-    edges.lowest(),
-    cuts,
-    edges.highest(),
-    edges.owner,
-    edges.outer_without_own_bin(),
-  )
+  joined = bounds.from_cuts(edges.lowest(), cuts, edges.highest(), edges.owner, edges.outer)
   prove every key: K? {
     if joined.place(key) is :bin(group) { is_in_bins(edges, key, breaks[group], breaks[group + 1]) }
   } by {

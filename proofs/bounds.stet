@@ -11,7 +11,7 @@ pub proof fn bin_counts_cuts<K: Ordered + Copy + Owned>(edges: Edges<K>, key: K?
 // The ends and the cuts decide the points, and whether the outer edge has its own bin.
 pub proof fn same_cuts_make_same_edges<K: Ordered + Copy + Owned>(a: Edges<K>, b: Edges<K>) {
   require a.cuts() == b.cuts(), a.lowest() == b.lowest(), a.highest() == b.highest()
-  require a.owner == b.owner, a.outer == b.outer or a.outer == b.outer_without_own_bin()
+  require a.owner == b.owner, a.outer == b.outer or (b.has_own_outer_bin() and a.outer == :included)
 
   claim a == b
 }
