@@ -119,23 +119,16 @@ fn repair_and_distribute<T: Copy, K: Ordered + Copy + Owned>(
   claim result.bins.size == 1 or every bin in result.bins { bin.members.size >= min_size }
   claim result.bins.size <= edges.bin_count()
   claim repair.only_lacks_inner_edges(result.edges, edges)
+  claim repair.has_same_outsiders(result.edges, edges)
   claim if min_size <= 0 { identical(result.edges, edges) }
   claim if result.bins.size == edges.bin_count() { result.edges == edges }
   claim repair.keeps_cuts(result.edges, edges, keys, min_size, keep)
   claim if min_size >= 1 {
-    repair.is_usual_unless_needed(result.edges, edges, keys, min_size, keep)
+    repair.ignores_needless_keep(result.edges, edges, keys, min_size, keep)
   }
 
   claim every index, bin in result.bins {
     bin.members.size == keys.count(key => result.edges.place(key) == :bin(index))
-  }
-
-  claim every key in keys {
-    if edges.place(key) is :bin(_) {
-      result.edges.place(key) is :bin(_)
-    } else {
-      result.edges.place(key) == edges.place(key)
-    }
   }
 
   distribute(items, keys, repair.join_sparse_bins(edges, keys, min_size, keep))

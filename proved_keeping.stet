@@ -35,7 +35,7 @@ fn compare_keeping<K: Ordered + Copy + Owned>(
   }
 
   // No key, now or later, moves into the bins or out of them.
-  claim if succeeds { has_same_outsiders(result.kept, result.usual) }
+  claim if succeeds { repair.has_same_outsiders(result.kept, result.usual) }
 
   given = Edges.new(points, owner, outer, open)
   usual = repaired(rows, points, owner, outer, min_size, open, [])
@@ -88,7 +88,7 @@ spec fn is_repair<K: Ordered + Copy + Owned>(
     and if min_size <= 0 {
       identical(joined, given)
     } else {
-      repair.is_usual_unless_needed(joined, given, keys, min_size, keep)
+      repair.ignores_needless_keep(joined, given, keys, min_size, keep)
     }
 }
 
@@ -107,12 +107,6 @@ spec fn has_same_bins<K: Ordered + Copy + Owned>(a: Edges<K>, b: Edges<K>) -> Bo
   a.bin_count() == b.bin_count()
     and (every index in 0..a.bin_count() { a.range(index) == b.range(index) })
     and every key: K? { a.place(key) == b.place(key) }
-}
-
-spec fn has_same_outsiders<K: Ordered + Copy + Owned>(a: Edges<K>, b: Edges<K>) -> Bool {
-  every key: K? {
-    if a.place(key) is :bin(_) { b.place(key) is :bin(_) } else { b.place(key) == a.place(key) }
-  }
 }
 
 // There's a minimum size, and that many of the keys in the bins are on each side of the edge.
@@ -164,5 +158,5 @@ proof fn same_cuts_make_same_bins<K: Ordered + Copy + Owned>(a: Edges<K>, b: Edg
   claim has_same_bins(a, b)
 
   prove every index in 0..a.bin_count() { a.range(index) == b.range(index) }
-  prove has_same_outsiders(a, b)
+  prove repair.has_same_outsiders(a, b)
 }
