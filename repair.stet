@@ -1,10 +1,13 @@
-// Joins bins that have too few members to their neighbors.
+// Joins bins that have too few members to their neighbors, by removing the cuts between them.
+//
+// A cut is named by its index, `at`, and cut i is just above bin i. The bins between two cuts that
+// stay are a group, and become one bin. The terms in the claims are defined in repair_terms.stet.
 part repair_terms, proofs/repair
 
 import ./bounds { Edges }
 
-// Removes inner edges until each bin would hold at least min_size of the keys, or only one is left.
-// It removes one that's in `keep` only if that can't be done otherwise.
+// Removes cuts until each bin would hold at least min_size of the keys, or only one is left. It
+// removes one that's in `keep` only if that can't be done otherwise.
 pub fn join_sparse_bins<K: Ordered + Copy + Owned>(
   edges: Edges<K>,
   keys: [K?],
@@ -17,40 +20,66 @@ pub fn join_sparse_bins<K: Ordered + Copy + Owned>(
 
   claim result.bin_count() <= edges.bin_count()
   claim only_lacks_inner_edges(result, edges)
+  claim has_same_outsiders(result, edges)
   claim if min_size <= 0 { identical(result, edges) }
   claim if result.bin_count() == edges.bin_count() { result == edges }
   claim keeps_cuts(result, edges, keys, min_size, keep)
   claim if min_size >= 1 { ignores_needless_keep(result, edges, keys, min_size, keep) }
-  claim has_same_outsiders(result, edges)
 
   if min_size <= 0 { return edges }
   sizes = bin_sizes(edges, keys)
+  is_kept = mark_kept_cuts(edges, keep)
+  staying = choose_cuts(sizes, is_kept, min_size)
+  joined = join_groups(edges, staying)
+
   prove identical(sizes, counts(edges, keys))
-  is_kept = kept_breaks(edges, keep)
-  breaks = group_breaks(sizes, is_kept, min_size)
-  joined = join_groups(edges, breaks)
-
-  // A joined bin is as large as its parts together.
-  prove every group in 0..joined.bin_count() {
-    keys.count(key => joined.place(key) == :bin(group))
-      == sizes[breaks[group]..breaks[group + 1]].sum()
-  } by {
-    sizes_add_up(edges, keys, sizes, breaks[group], breaks[group + 1])
-  }
-
-  prove every at, cut in edges.cuts() {
-    if breaks.has(at + 1) { joined.cuts().has(cut) }
-  }
-
-  prove every at in 0..edges.cuts().size {
-    if has_room_by_keys(at, joined, edges, keys, min_size, keep) {
-      has_room_by_sizes(at + 1, breaks, sizes, is_kept, min_size)
-    }
-  } by {
-    sizes_show_room(at, joined, edges, keys, min_size, keep, breaks, sizes, is_kept)
-  }
+  proof groups_add_up(joined, edges, keys, staying, sizes)
+  proof cuts_with_room_stay(joined, edges, keys, min_size, keep, staying, sizes, is_kept)
 
   joined
+}
+
+// Returns the cuts that stay. Going up, it closes each group as soon as that's large enough. Any
+// bins that are left over, at the top or just below a kept cut, join the group below.
+fn choose_cuts(sizes: [Int], is_kept: [Bool], min_size: Int) -> List<Int> {
+  require min_size >= 1, is_kept.size == sizes.size - 1, every size in sizes { size >= 0 }
+  proved require sizes.sum() <= Int.max_value()
+
+  spec is_needless = is_keep_needless(sizes, is_kept, min_size)
+
+  claim are_ascending_below(result, is_kept.size) and result.size <= is_kept.size
+  claim fills_groups(result, sizes, min_size)
+  claim keeps_cuts_below(is_kept.size, result, sizes, is_kept, min_size)
+  claim if is_needless {
+    identical(result, cuts_with_none_kept(sizes, is_kept.size, min_size))
+  }
+
+  var staying = List<Int>()
+  var needed = min_size    // How many more members the current group needs.
+  var above = sizes.sum()  // How many members are above the current cut.
+  for at in 0..is_kept.size {
+    invariant are_ascending_below(staying, at) and staying.size <= at
+    invariant needed == min_size - sizes[group_start(staying, staying.size)..at].sum()
+    invariant above == sizes[at..].sum()
+    invariant fills_groups(staying, sizes, min_size)
+    invariant keeps_cuts_below(at, staying, sizes, is_kept, min_size)
+    invariant if is_needless { identical(staying, cuts_with_none_kept(sizes, at, min_size)) }
+
+    proof stays_when_reached(sizes, at, is_kept.size, min_size)
+    needed -= sizes[at]
+    above -= sizes[at]
+    if above < min_size { continue }  // The bins above couldn't fill a group.
+    if needed <= 0 {
+      staying.push(at)
+      needed = min_size
+    } else if is_kept[at] and staying.last() is some(last) and not is_kept[last] {
+      // This underfilled group joins the one below, which it may as no kept cut is between them.
+      staying[staying.size - 1] = at
+      needed = min_size
+    }
+  }
+
+  staying
 }
 
 fn bin_sizes<K: Ordered + Copy + Owned>(edges: Edges<K>, keys: [K?]) -> List<Int> {
@@ -65,114 +94,35 @@ fn bin_sizes<K: Ordered + Copy + Owned>(edges: Edges<K>, keys: [K?]) -> List<Int
   sizes
 }
 
-// Says which breaks are at a kept edge. Break i is just below bin i, and one more is at the top.
-// Only a break between two bins can be kept, so an outer edge needs a bin to itself.
-fn kept_breaks<K: Ordered + Copy + Owned>(edges: Edges<K>, keep: [K]) -> List<Bool> {
-  claim result.size == edges.bin_count() + 1
-  claim every index, cut in edges.cuts() { result[index + 1] == keep.has(cut) }
+// Says of each cut whether it's in `keep`. A closed outer edge is only a cut if it has its own bin,
+// and otherwise keeping it does nothing.
+fn mark_kept_cuts<K: Ordered + Copy + Owned>(edges: Edges<K>, keep: [K]) -> List<Bool> {
+  claim result.size == edges.cuts().size
+  claim every at, cut in edges.cuts() { result[at] == keep.has(cut) }
 
-  var is_kept = List.filled(edges.bin_count() + 1, false)
+  var is_kept = List.filled(edges.cuts().size, false)
   for point in keep {
-    if bounds.find_point(edges.cuts(), point) is some(index) { is_kept[index + 1] = true }
+    if bounds.find_point(edges.cuts(), point) is some(at) { is_kept[at] = true }
   }
 
   is_kept
 }
 
-// Groups the bins from the lowest up, and closes each group as soon as it's large enough. Any bins
-// that are left over, at the top or just below a kept break, join the last group. Group i is the
-// bins in result[i]..result[i + 1].
-fn group_breaks(sizes: [Int], is_kept: [Bool], min_size: Int) -> List<Int> {
-  require min_size >= 1, sizes.size >= 1, every size in sizes { size >= 0 }
-  require is_kept.size == sizes.size + 1
-  proved require sizes.sum() <= Int.max_value()
+// Returns the edges that have only the cuts that stay, and so one bin for each group.
+fn join_groups<K: Ordered + Copy + Owned>(edges: Edges<K>, staying: [Int]) -> Edges<K> {
+  proved require are_ascending_below(staying, edges.cuts().size)
 
-  spec usual = usual_breaks(sizes, min_size)
-  spec keeps_only_usual = every at in 1..sizes.size {
-    if is_kept[at] { usual.has(at) }
-  }
-
-  claim if keeps_only_usual { identical(result, usual) }
-  claim are_breaks(result, sizes.size) and result.size <= sizes.size + 1
-  claim result.size == 2
-    or every i in 1..result.size { sizes[result[i - 1]..result[i]].sum() >= min_size }
-  claim every at in 1..sizes.size {
-    if is_kept[at] and has_room_by_sizes(at, result, sizes, is_kept, min_size) { result.has(at) }
-  }
-
-  var breaks: List<Int> = [0], needed = min_size, above = sizes.sum()
-  for index, size in sizes {
-    invariant 1 <= breaks.size <= index + 1
-      and breaks[0] == 0
-      and every each in breaks { 0 <= each <= index }
-    invariant every i in 1..breaks.size { breaks[i - 1] < breaks[i] }
-    invariant every i in 1..breaks.size { sizes[breaks[i - 1]..breaks[i]].sum() >= min_size }
-    invariant needed > 0 and needed == min_size - sizes[breaks[breaks.size - 1]..index].sum()
-    invariant above == sizes[index..].sum()
-    invariant if keeps_only_usual { identical(breaks, closed_breaks(sizes, index, min_size)) }
-    invariant every at in 1..=index {
-      if is_kept[at] and has_room_by_sizes(at, breaks, sizes, is_kept, min_size) { breaks.has(at) }
-    }
-
-    proof closed_when_reached(sizes, index + 1, sizes.size, min_size)
-    needed -= size
-    above -= size
-    last = breaks.size - 1
-    if needed <= 0 {
-      breaks.push(index + 1)
-      needed = min_size
-    } else if is_kept[index + 1] {
-      // No group may be underfilled, so this break is lost unless these bins can join a group
-      // without crossing another kept break, and those above it can fill one.
-      if last > 0 and not is_kept[breaks[last]] and above >= min_size {
-        breaks[last] = index + 1
-        needed = min_size
-      }
-    }
-  }
-
-  if breaks.size == 1 { breaks.push(sizes.size) } else { breaks[breaks.size - 1] = sizes.size }
-  breaks
-}
-
-// Returns the edges that have one bin for each group.
-fn join_groups<K: Ordered + Copy + Owned>(edges: Edges<K>, breaks: [Int]) -> Edges<K> {
-  require are_breaks(breaks, edges.bin_count())
-
-  claim result.bin_count() == breaks.size - 1 and is_cut_at(breaks, result, edges)
+  claim is_cut_at(staying, result, edges) and has_bin_for_each_group(result, edges, staying)
   claim only_lacks_inner_edges(result, edges)
-  claim if result.bin_count() == edges.bin_count() { result == edges }
   claim has_same_outsiders(result, edges)
-  claim every key: K? {
-    every group in 0..result.bin_count() {
-      (result.place(key) == :bin(group)) == is_in_bins(edges, key, breaks[group], breaks[group + 1])
-    }
-  }
+  claim if result.bin_count() == edges.bin_count() { result == edges }
 
-  cuts = List.filled_by(breaks.size - 2, i => edges.cuts()[breaks[i + 1] - 1])
+  cuts = staying.map(at => edges.cuts()[at])
   joined = bounds.from_cuts(edges.lowest(), cuts, edges.highest(), edges.owner, edges.outer)
-  prove every key: K? {
-    if joined.place(key) is :bin(group) { is_in_bins(edges, key, breaks[group], breaks[group + 1]) }
-  } by {
-    stays_in_group(edges, joined, breaks, key)
-  }
 
-  prove if joined.bin_count() == edges.bin_count() { joined == edges } by {
-    prove every i, at in breaks { at == i } by {
-      breaks_spread(breaks, 0, i)
-      breaks_spread(breaks, i, breaks.size - 1)
-    }
-
-    bounds.same_cuts_make_same_edges(joined, edges)
-  }
+  prove has_same_outsiders(joined, edges)
+  proof keys_stay_in_groups(joined, edges, staying)
+  proof all_cuts_make_same_edges(joined, edges, staying)
 
   joined
-}
-
-fn are_breaks(breaks: [Int], bin_count: Int) -> Bool {
-  breaks.size >= 2
-    and breaks[0] == 0
-    and breaks[breaks.size - 1] == bin_count
-    and (breaks.all(each => 0 <= each <= bin_count))
-    and every i in 1..breaks.size { breaks[i - 1] < breaks[i] }
 }

@@ -1,5 +1,30 @@
-// The lemmas behind repair.stet's claims.
+// The lemmas behind repair.stet's claims. Their names for things are those of repair_terms.stet.
 part of repair
+
+// A joined bin is as large as its parts together.
+proof fn groups_add_up<K: Ordered + Copy + Owned>(
+  joined: Edges<K>,
+  edges: Edges<K>,
+  keys: [K?],
+  staying: [Int],
+  sizes: [Int],
+) {
+  require are_ascending_below(staying, edges.cuts().size),
+    has_bin_for_each_group(joined, edges, staying)
+  require sizes.size == edges.bin_count()
+  require every index, size in sizes { size == keys.count(key => edges.place(key) == :bin(index)) }
+
+  claim every group in 0..=staying.size {
+    keys.count(key => joined.place(key) == :bin(group)) == group_size(staying, group, sizes)
+  } by {
+    start = group_start(staying, group)
+    end = group_end(staying, group, sizes.size)
+    sizes_add_up(edges, keys, sizes, start, end)
+    prove every key in keys {
+      (joined.place(key) == :bin(group)) == is_in_bins(edges, key, start, end)
+    }
+  }
+}
 
 proof fn sizes_add_up<K: Ordered + Copy + Owned>(
   edges: Edges<K>,
@@ -8,7 +33,7 @@ proof fn sizes_add_up<K: Ordered + Copy + Owned>(
   start: Int,
   end: Int,
 ) {
-  require 0 <= start <= end <= sizes.size
+  require sizes.size == edges.bin_count(), 0 <= start <= end <= sizes.size
   require every index, size in sizes { size == keys.count(key => edges.place(key) == :bin(index)) }
   decreases end - start
 
@@ -17,98 +42,131 @@ proof fn sizes_add_up<K: Ordered + Copy + Owned>(
   if start < end { sizes_add_up(edges, keys, sizes, start, end - 1) }
 }
 
-// Each group has at least one bin.
-proof fn breaks_spread(breaks: [Int], start: Int, end: Int) {
-  require 0 <= start <= end < breaks.size, every i in 1..breaks.size { breaks[i - 1] < breaks[i] }
-  decreases end - start
-
-  claim breaks[end] - breaks[start] >= end - start
-
-  if start < end { breaks_spread(breaks, start, end - 1) }
-}
-
-proof fn stays_in_group<K: Ordered + Copy + Owned>(
-  edges: Edges<K>,
-  joined: Edges<K>,
-  breaks: [Int],
-  key: K?,
-) {
-  require are_breaks(breaks, edges.bin_count()), is_cut_at(breaks, joined, edges)
-  require joined.owner == edges.owner
-
-  claim if joined.place(key) is :bin(group) and edges.place(key) is :bin(index) {
-    breaks[group] <= index < breaks[group + 1]
-  }
-
-  // The key is past the same cuts in both, and the group's two cuts are among the old ones.
-  bounds.bin_counts_cuts(edges, key)
-  bounds.bin_counts_cuts(joined, key)  // This is the other half of that argument.
-}
-
-proof fn sizes_show_room<K: Ordered + Copy + Owned>(
-  at: Int,
+// What `choose_cuts` claims of kept cuts and sizes holds of the edges and the keys.
+proof fn cuts_with_room_stay<K: Ordered + Copy + Owned>(
   joined: Edges<K>,
   edges: Edges<K>,
   keys: [K?],
   min_size: Int,
   keep: [K],
-  breaks: [Int],
+  staying: [Int],
   sizes: [Int],
   is_kept: [Bool],
 ) {
-  require sizes.size == edges.bin_count(), is_kept.size == sizes.size + 1, 0 <= at < sizes.size - 1
+  require sizes.size == edges.bin_count(), is_kept.size == edges.cuts().size
   require every index, size in sizes { size == keys.count(key => edges.place(key) == :bin(index)) }
-  require every index, cut in edges.cuts() {
-    if is_kept[index + 1] and breaks.has(index + 1) { keep.has(cut) and joined.cuts().has(cut) }
+  require every at, cut in edges.cuts() { is_kept[at] == keep.has(cut) }
+  require is_cut_at(staying, joined, edges),
+    keeps_cuts_below(is_kept.size, staying, sizes, is_kept, min_size)
+
+  claim keeps_cuts(joined, edges, keys, min_size, keep)
+
+  prove every at, cut in edges.cuts() {
+    if staying.has(at) { joined.cuts().has(cut) }
   }
 
-  require has_room_by_keys(at, joined, edges, keys, min_size, keep)
-
-  claim has_room_by_sizes(at + 1, breaks, sizes, is_kept, min_size)
-
-  sizes_add_up(edges, keys, sizes, at + 1, sizes.size)
-  sizes_add_up(edges, keys, sizes, 0, at + 1)
-  prove every lower in 1..=at {
-    if is_kept[lower] and breaks.has(lower) { sizes[lower..at + 1].sum() >= min_size }
+  prove every at in 0..is_kept.size {
+    if has_room_by_keys(at, joined, edges, keys, min_size, keep) {
+      has_room_by_sizes(at, staying, sizes, is_kept, min_size)
+    }
   } by {
-    sizes_add_up(edges, keys, sizes, lower, at + 1)
+    sizes_add_up(edges, keys, sizes, at + 1, sizes.size)
+    sizes_add_up(edges, keys, sizes, 0, at + 1)
+    prove every lower in 0..at {
+      if is_kept[lower] and staying.has(lower) { sizes[lower + 1..at + 1].sum() >= min_size }
+    } by {
+      sizes_add_up(edges, keys, sizes, lower + 1, at + 1)
+    }
   }
 }
 
-// Later bins add no break among the earlier ones.
-proof fn closed_when_reached(sizes: [Int], at: Int, end: Int, min_size: Int) {
-  require 0 <= at <= end <= sizes.size
+// With none kept, whether a cut stays is settled when it's reached.
+proof fn stays_when_reached(sizes: [Int], at: Int, end: Int, min_size: Int) {
+  require 0 <= at < end < sizes.size
   decreases end
 
-  claim if closed_breaks(sizes, end, min_size).has(at) {
-    closed_breaks(sizes, at, min_size).has(at)
+  claim if cuts_with_none_kept(sizes, end, min_size).has(at) {
+    cuts_with_none_kept(sizes, at + 1, min_size).has(at)
   }
 
-  if at < end { closed_when_reached(sizes, at, end - 1, min_size) }
+  if at + 1 < end { stays_when_reached(sizes, at, end - 1, min_size) }
+}
+
+proof fn keys_stay_in_groups<K: Ordered + Copy + Owned>(
+  joined: Edges<K>,
+  edges: Edges<K>,
+  staying: [Int],
+) {
+  require are_ascending_below(staying, edges.cuts().size), is_cut_at(staying, joined, edges)
+  require joined.owner == edges.owner, has_same_outsiders(joined, edges)
+
+  claim has_bin_for_each_group(joined, edges, staying)
+
+  prove every key: K? {
+    if joined.place(key) is :bin(group) and edges.place(key) is :bin(index) {
+      group_start(staying, group) <= index < group_end(staying, group, edges.bin_count())
+    }
+  } by {
+    // The key is past the same cuts in both, and the group's two cuts are among the old ones.
+    bounds.bin_counts_cuts(edges, key)
+    bounds.bin_counts_cuts(joined, key)  // This is the other half of that argument.
+  }
+}
+
+// If as many cuts stay as there were, they're all of them.
+proof fn all_cuts_make_same_edges<K: Ordered + Copy + Owned>(
+  joined: Edges<K>,
+  edges: Edges<K>,
+  staying: [Int],
+) {
+  require are_ascending_below(staying, edges.cuts().size), is_cut_at(staying, joined, edges)
+  require only_lacks_inner_edges(joined, edges)
+
+  claim if joined.bin_count() == edges.bin_count() { joined == edges }
+
+  if joined.bin_count() == edges.bin_count() {
+    prove every i, at in staying { at == i } by {
+      cuts_spread(staying, 0, i)
+      cuts_spread(staying, i, staying.size - 1)
+    }
+
+    bounds.same_cuts_make_same_edges(joined, edges)
+  }
+}
+
+// Each group has at least one bin.
+proof fn cuts_spread(staying: [Int], start: Int, end: Int) {
+  require 0 <= start <= end < staying.size,
+    every i in 1..staying.size { staying[i - 1] < staying[i] }
+  decreases end - start
+
+  claim staying[end] - staying[start] >= end - start
+
+  if start < end { cuts_spread(staying, start, end - 1) }
 }
 
 // Keeping only cuts that repair would have left anyway gives the same cuts as keeping none.
 pub proof fn needless_keep_is_ignored<K: Ordered + Copy + Owned>(
   kept: Edges<K>,
-  usual: Edges<K>,
+  none_kept: Edges<K>,
   edges: Edges<K>,
   keys: [K?],
   min_size: Int,
   keep: [K],
 ) {
   require ignores_needless_keep(kept, edges, keys, min_size, keep)
-  require ignores_needless_keep(usual, edges, keys, min_size, [])
+  require ignores_needless_keep(none_kept, edges, keys, min_size, [])
   require every entry in keep {
-    if edges.cuts().has(entry) { usual.cuts().has(entry) }
+    if edges.cuts().has(entry) { none_kept.cuts().has(entry) }
   }
 
-  claim kept.cuts() == usual.cuts()
+  claim kept.cuts() == none_kept.cuts()
 
-  breaks = usual_breaks(counts(edges, keys), min_size)
-  prove is_cut_at(breaks, usual, edges)
+  staying = cuts_with_none_kept(counts(edges, keys), edges.cuts().size, min_size)
+  prove is_cut_at(staying, none_kept, edges)
   prove every at, cut in edges.cuts() {
-    if usual.cuts().has(cut) { breaks.has(at + 1) }
+    if none_kept.cuts().has(cut) { staying.has(at) }
   }
 
-  prove is_cut_at(breaks, kept, edges)
+  prove is_cut_at(staying, kept, edges)
 }
