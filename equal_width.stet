@@ -1,8 +1,10 @@
 // Derives edges that are evenly spaced from the smallest key to the largest, apart from outliers.
+// Each type of key gets its cuts from whole_widths.stet or from float_widths.stet.
 
 import time
 import ./bounds { Edges, Owner }
-import ./decimal_range
+import ./float_widths { float_cuts }
+import ./whole_widths { is_rounded_edge, whole_cuts }
 
 // A type of key that has distances between its values.
 pub trait Measure: Ordered {
@@ -148,7 +150,7 @@ pub Duration is Measure {
   spec fn steps(self) -> Int { @micros() }
 
   fn even_cuts(self, highest: Duration, count: Int, owner: Owner) -> List<Duration> {
-    whole_cuts(@micros(), highest.micros(), count, owner).map(cut => cut * 1us)
+    duration_cuts(self, highest, count, owner, cut => cut)
   }
 }
 
@@ -157,7 +159,7 @@ pub time.Milliseconds is Measure {
   spec fn steps(self) -> Int { @micros() }
 
   fn even_cuts(self, highest: Self, count: Int, owner: Owner) -> List<Self> {
-    whole_cuts(@micros(), highest.micros(), count, owner).map(cut => cut * 1us)
+    duration_cuts(self, highest, count, owner, cut => time.Milliseconds(cut))
   }
 }
 
@@ -165,8 +167,19 @@ pub time.Seconds is Measure {
   spec fn steps(self) -> Int { @micros() }
 
   fn even_cuts(self, highest: Self, count: Int, owner: Owner) -> List<Self> {
-    whole_cuts(@micros(), highest.micros(), count, owner).map(cut => cut * 1us)
+    duration_cuts(self, highest, count, owner, cut => time.Seconds(cut))
   }
+}
+
+// Durations are cut to the microsecond, whatever unit they're saved in.
+fn duration_cuts<K: Owned>(
+  lowest: Duration,
+  highest: Duration,
+  count: Int,
+  owner: Owner,
+  as_key: fn(Duration) -> K,
+) -> List<K> {
+  whole_cuts(lowest.micros(), highest.micros(), count, owner).map(cut => as_key(cut * 1us))
 }
 
 pub Moment is Measure {
@@ -183,41 +196,8 @@ pub F64 is Measure {
   fn is_measurable(self) -> Bool { @is_finite() }
 
   fn even_cuts(self, highest: F64, count: Int, owner: Owner) -> List<F64> {
-    if self == highest { return [] }
-
-    // Rounding to the nearest float would lose bins that are only a few floats wide. Every float in
-    // such a range is a whole number of steps from its start, so it's cut as whole numbers are.
-    step = smallest_step(self, highest)
-    if ((highest - self) / step).to_int(low: 0) is some(steps) and steps / 4 < count {
-      return whole_cuts(0, steps, count, owner)
-        .map(cut => add_rounding(self, F64(cut) * step, owner))
-    }
-
-    decimals = decimal_range.between(self, highest)
-    List.filled_by(count - 1, i => {
-      decimals?.cut(i + 1, count) else float_cut(self, highest, F64(i + 1), F64(count))
-    })
+    float_cuts(self, highest, count, owner)
   }
-}
-
-fn whole_cuts(lowest: Int, highest: Int, count: Int, owner: Owner) -> List<Int> {
-  require lowest <= highest, count >= 1
-
-  claim result.size == min(count - 1, highest - lowest)
-  claim every i, cut in result {
-    is_rounded_edge(cut - lowest, highest - lowest, i + 1, result.size + 1, owner)
-  }
-
-  claim bounds.are_cuts(lowest, result, highest, owner)
-
-  // Once each number has a bin to itself, more parts would only repeat the same cuts.
-  parts = Int(min(i128(count), i128(highest) - lowest + 1))
-  cuts = List.filled_by(parts - 1, i => whole_cut(lowest, highest, i + 1, parts, owner))
-
-  // There are no more parts than numbers, so no two cuts round to the same one.
-  prove every i in 1..cuts.size { cuts[i - 1] < cuts[i] }
-
-  cuts
 }
 
 // Whether edges are closed, and their cuts divide the range between their ends evenly.
@@ -243,72 +223,4 @@ pub spec fn are_even<K: Measure>(
   cuts.size == min(count - 1, span) and every i, cut in cuts {
     is_rounded_edge(cut.steps() - lowest.steps(), span, i + 1, cuts.size + 1, owner)
   }
-}
-
-// Whether a whole number is span * part / parts, rounded toward the side that owns it.
-pub spec fn is_rounded_edge(edge: Int, span: Int, part: Int, parts: Int, owner: Owner) -> Bool {
-  match owner {
-    :above => (edge - 1) * parts < span * part <= edge * parts
-    :below => edge * parts <= span * part < (edge + 1) * parts
-  }
-}
-
-// Returns the cut that's part / parts of the way from lowest to highest. It's rounded toward the
-// side that owns it, so that every key lands where the exact fraction would put it.
-fn whole_cut(lowest: Int, highest: Int, part: Int, parts: Int, owner: Owner) -> Int {
-  require lowest <= highest, 0 < part < parts
-
-  claim is_rounded_edge(result - lowest, highest - lowest, part, parts, owner)
-  claim if parts <= highest - lowest + 1 { bounds.is_between(result, lowest, highest, owner) }
-  claim every key: Int {
-    match owner {
-      :above => (key >= result) == ((key - lowest) * parts >= (highest - lowest) * part)
-      :below => (key > result) == ((key - lowest) * parts > (highest - lowest) * part)
-    }
-  }
-
-  scaled = (i128(highest) - lowest) * part
-  rounds_up = owner == :above and scaled % parts != 0
-  Int(lowest + scaled / parts + if rounds_up { 1 } else { 0 })
-}
-
-// Returns the least distance between two floats in a range. They're closest where it's nearest
-// to 0.
-fn smallest_step(lowest: F64, highest: F64) -> F64 {
-  least = max(0.0, max(lowest, -highest))
-  least.nextafter(F64.infinity()) - least
-}
-
-// Past a power of two, floats are two steps apart. A cut that falls between them is rounded toward
-// the side that owns it.
-fn add_rounding(lowest: F64, offset: F64, owner: Owner) -> F64 {
-  cut = lowest + offset
-  match owner {
-    :above if cut - lowest < offset => cut.nextafter(F64.infinity())
-    :below if cut - lowest > offset => cut.nextafter(-F64.infinity())
-    else => cut
-  }
-}
-
-// Returns the cut that's part / parts of the way from lowest to highest, to within rounding.
-fn float_cut(lowest: F64, highest: F64, part: F64, parts: F64) -> F64 {
-  span = highest - lowest
-  cut = if (span * parts).is_finite() {
-    lowest + span * part / parts
-  } else {
-    lowest / parts * (parts - part) + highest / parts * part
-  }
-
-  rounding_error = 4.0 * F64.epsilon() * max(lowest.abs(), highest.abs())
-  shortest_near(cut, min(rounding_error, span / parts / 1000.0))
-}
-
-// Prefers a short decimal, so that a key of 0.3 is on its edge, and not under 0.30000000000000004.
-fn shortest_near(number: F64, tolerance: F64) -> F64 {
-  for places in 0..=12 {
-    rounded = number.round_to(places) + 0.0  // Adding zero turns -0 into 0.
-    if (rounded - number).abs() <= tolerance { return rounded }
-  }
-
-  number
 }

@@ -11,6 +11,7 @@ import ./bins { Binned, Edges, Open, Outer, Owner, Place }
 import ./bounds
 import ./equal_width { Measure }
 import ./repair
+import ./whole_widths
 
 pub data Row<K> { id: Int, key: K? }
 

@@ -172,7 +172,7 @@ proof fn rounding_moves_no_key<K: Measure + Ordered + Copy + Owned>(
 }
 
 proof fn past_both_or_neither(key: Int, edge: Int, span: Int, part: Int, parts: Int, owner: Owner) {
-  require parts > 0, equal_width.is_rounded_edge(edge, span, part, parts, owner)
+  require parts > 0, whole_widths.is_rounded_edge(edge, span, part, parts, owner)
 
   claim is_past_fraction(key, span * part, parts, owner) == is_past_fraction(key, edge, 1, owner)
 }
