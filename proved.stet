@@ -1,6 +1,6 @@
 // The package's promises, stated from a caller's side. This file is only here for its proofs. A
-// generic function is proved for the types that it's given, so each call is made with Int and F64
-// keys.
+// generic function is proved for the types that it's given, so `prove_for_ints_and_floats` makes
+// each call with those keys.
 //
 // Each call has its own `claim never panics`. One on a function that makes several calls would miss
 // whatever comes after a refusal, since that ends the function.
@@ -95,6 +95,7 @@ fn place_of<K: Ordered + Copy + Owned>(key: K, edges: Edges<K>) -> Place {
   // lowest point has its own.
   spec start = if open_low or (edges.owner == :below and edges.outer == :own_bin) { 1 } else { 0 }
 
+  claim never panics
   claim not (open_low and result is :low) and not (open_high and result is :high)
   claim if points.is_empty() and key == key { result == :bin(0) }
   claim if last >= 0 and key < points[0] {
@@ -154,6 +155,11 @@ fn apply<K: Ordered + Copy + Owned>(rows: [Row<K>], edges: Edges<K>) -> Binned<R
   binned
 }
 
+// The points make edges, and each entry to keep is one of them.
+spec fn by_edges_accepts<K: Ordered>(points: [K], outer: Outer, open: Open, keep: [K]) -> Bool {
+  bounds.can_be_edges(points, outer, open) and keep.all(entry => points.has(entry))
+}
+
 fn by_edges<K: Ordered + Copy + Owned>(
   rows: [Row<K>],
   points: [K],
@@ -164,8 +170,7 @@ fn by_edges<K: Ordered + Copy + Owned>(
   keep: [K],
 ) -> Binned<Row<K>, K> {
   claim never panics
-  claim succeeds
-    == (bounds.can_be_edges(points, outer, open) and keep.all(entry => points.has(entry)))
+  claim succeeds == by_edges_accepts(points, outer, open, keep)
   claim if succeeds {
     identical(result, apply(rows, result.edges)) and is_filled(result, min_size)
   }
@@ -175,9 +180,7 @@ fn by_edges<K: Ordered + Copy + Owned>(
   claim if succeeds and not opens_low(open) { result.edges.points.first() == points.first() }
   claim if succeeds and not opens_high(open) { result.edges.points.last() == points.last() }
   claim if succeeds { result.edges.owner == owner and result.edges.open == open }
-  claim if succeeds and min_size <= 0 {
-    result.edges.outer == outer and points.all(point => result.edges.points.has(point))
-  }
+  claim if succeeds and min_size <= 0 { points.all(point => result.edges.points.has(point)) }
 
   // So is the outer rule, unless a closed outer edge has lost its own bin.
   claim if succeeds and Edges.new(points, owner, outer, open) returns given {
@@ -185,9 +188,14 @@ fn by_edges<K: Ordered + Copy + Owned>(
       == if has_own_bin(given) and not has_own_bin(result.edges) { :included } else { outer }
   }
 
-  // If no bins were joined, nothing at all has changed.
+  // With no minimum size, or if no bins were joined, nothing at all has changed.
   claim if succeeds and Edges.new(points, owner, outer, open) returns given {
-    if result.bins.size == given.bin_count() { result.edges == given }
+    if min_size <= 0 or result.bins.size == given.bin_count() { result.edges == given }
+  }
+
+  // This is for `compare_keeping`.
+  claim if succeeds and Edges.new(points, owner, outer, open) returns given {
+    is_repair(result.edges, given, rows.map(row => row.key), min_size, keep)
   }
 
   bins.by_edges(rows, row => row.key, points, owner, outer, min_size, open, keep)
@@ -306,38 +314,26 @@ fn by_width<K: Measure + Ordered + Copy + Owned>(
   binned
 }
 
-pub fn choose_ints(
-  rows: [Row<Int>],
-  key: Int,
-  edges: Edges<Int>,
-  points: [Int],
-  keep: [Int],
-  count: Int,
-  min_size: Int,
-  outliers: Int,
-) {
-  claim never panics
-
-  _ = place_of(key, edges)
-  _ = apply(rows, edges)
-  _ = by_edges(rows, points, edges.owner, edges.outer, min_size, edges.open, keep)
-  _ = compare_keeping(rows, points, edges.owner, edges.outer, min_size, edges.open, keep)
-  _ = by_count(rows, count, edges.owner, min_size, edges.open)
-  _ = by_width(rows, count, edges.owner, min_size, edges.open, outliers)
+// Nothing runs this or `make_each_call`. They only name the types that the claims above are proved
+// for, and have no claims of their own.
+pub fn prove_for_ints_and_floats(ints: Arguments<Int>, floats: Arguments<F64>) {
+  make_each_call(ints)
+  make_each_call(floats)
 }
 
-pub fn choose_floats(
-  rows: [Row<F64>],
-  key: F64,
-  edges: Edges<F64>,
-  points: [F64],
-  keep: [F64],
+pub data Arguments<K: Ordered + Copy + Owned> {
+  rows: List<Row<K>>,
+  key: K,
+  edges: Edges<K>,
+  points: List<K>,
+  keep: List<K>,
   count: Int,
   min_size: Int,
   outliers: Int,
-) {
-  claim never panics
+}
 
+fn make_each_call<K: Measure + Ordered + Copy + Owned>(arguments: Arguments<K>) {
+  Arguments { rows, key, edges, points, keep, count, min_size, outliers } = arguments
   _ = place_of(key, edges)
   _ = apply(rows, edges)
   _ = by_edges(rows, points, edges.owner, edges.outer, min_size, edges.open, keep)

@@ -3,7 +3,7 @@
 part of proved
 
 // The edges for the same rows and points: as given, after repair, and after repair that keeps some.
-data Compared<K: Ordered + Copy + Owned> { given: Edges<K>, usual: Edges<K>, kept: Edges<K> }
+data Compared<K: Ordered + Copy + Owned> { given: Edges<K>, none_kept: Edges<K>, kept: Edges<K> }
 
 fn compare_keeping<K: Ordered + Copy + Owned>(
   rows: [Row<K>],
@@ -16,10 +16,8 @@ fn compare_keeping<K: Ordered + Copy + Owned>(
 ) -> Compared<K> {
   spec keys = rows.map(row => row.key)
 
-  claim if bounds.can_be_edges(points, outer, open) and keep.all(entry => points.has(entry)) {
-    succeeds
-  }
-
+  claim never panics
+  claim if by_edges_accepts(points, outer, open, keep) { succeeds }
   claim if succeeds {
     repair.keeps_cuts(result.kept, result.given, keys, min_size, keep)
   }
@@ -30,49 +28,31 @@ fn compare_keeping<K: Ordered + Copy + Owned>(
   }
 
   // Keeping only edges that repair would have left anyway changes no bin.
-  claim if succeeds and is_needless(keep, result.given, result.usual) {
-    has_same_bins(result.kept, result.usual)
+  claim if succeeds and is_needless(keep, result.given, result.none_kept) {
+    has_same_bins(result.kept, result.none_kept)
   }
 
   // No key, now or later, moves into the bins or out of them.
-  claim if succeeds { repair.has_same_outsiders(result.kept, result.usual) }
+  claim if succeeds { repair.has_same_outsiders(result.kept, result.none_kept) }
 
   given = Edges.new(points, owner, outer, open)
-  usual = repaired(rows, points, owner, outer, min_size, open, [])
-  kept = repaired(rows, points, owner, outer, min_size, open, keep)
+  none_kept = by_edges(rows, points, owner, outer, min_size, open, []).edges
+  kept = by_edges(rows, points, owner, outer, min_size, open, keep).edges
   prove if keep.size == 1 and fills_both_sides(keep[0], given, keys, min_size) {
     kept.points.has(keep[0])
   } by {
     lone_edge_stays(kept, given, keys, min_size, keep)
   }
 
-  prove if is_needless(keep, given, usual) { has_same_bins(kept, usual) } by {
+  prove if is_needless(keep, given, none_kept) { has_same_bins(kept, none_kept) } by {
     if min_size >= 1 {
-      repair.needless_keep_is_ignored(kept, usual, given, keys, min_size, keep)
+      repair.needless_keep_is_ignored(kept, none_kept, given, keys, min_size, keep)
     }
 
-    same_cuts_make_same_bins(kept, usual)
+    same_cuts_make_same_bins(kept, none_kept)
   }
 
-  Compared { given, usual, kept }
-}
-
-fn repaired<K: Ordered + Copy + Owned>(
-  rows: [Row<K>],
-  points: [K],
-  owner: Owner,
-  outer: Outer,
-  min_size: Int,
-  open: Open,
-  keep: [K],
-) -> Edges<K> {
-  claim succeeds
-    == (bounds.can_be_edges(points, outer, open) and keep.all(entry => points.has(entry)))
-  claim if succeeds and Edges.new(points, owner, outer, open) returns given {
-    is_repair(result, given, rows.map(row => row.key), min_size, keep)
-  }
-
-  bins.by_edges(rows, row => row.key, points, owner, outer, min_size, open, keep).edges
+  Compared { given, none_kept, kept }
 }
 
 // All that a comparison of two calls needs to know about each.
@@ -96,10 +76,10 @@ spec fn is_repair<K: Ordered + Copy + Owned>(
 spec fn is_needless<K: Ordered + Copy + Owned>(
   keep: [K],
   given: Edges<K>,
-  usual: Edges<K>,
+  none_kept: Edges<K>,
 ) -> Bool {
   every entry in keep {
-    if given.cuts().has(entry) { usual.cuts().has(entry) }
+    if given.cuts().has(entry) { none_kept.cuts().has(entry) }
   }
 }
 

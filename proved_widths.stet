@@ -14,7 +14,7 @@ fn even_edges<K: Measure + Ordered + Copy + Owned>(
   open: Open,
   outliers: Int,
 ) -> Divided<K> {
-  require K.has_steps
+  proved require K.has_steps
 
   spec keys = rows.filter_map(row => row.key)
   spec below = if opens_low(open) { outliers } else { 0 }
@@ -95,7 +95,8 @@ spec fn is_past_fraction(key: Int, numerator: Int, denominator: Int, owner: Owne
   key * denominator > numerator or (key * denominator == numerator and owner == :above)
 }
 
-pub fn choose_stepped_keys(
+// Nothing runs this. It names the types that `even_edges` is proved for.
+pub fn prove_for_keys_with_steps(
   numbers: [Row<Int>],
   prices: [Row<Usd>],
   durations: [Row<Duration>],
@@ -107,8 +108,6 @@ pub fn choose_stepped_keys(
   open: Open,
   outliers: Int,
 ) {
-  claim never panics
-
   _ = even_edges(numbers, count, owner, open, outliers)
   _ = even_edges(prices, count, owner, open, outliers)
   _ = even_edges(durations, count, owner, open, outliers)
