@@ -15,7 +15,8 @@
 9. Keeping only edges that repair would have left anyway changes no bin. An outer edge that has a
    bin to itself is only "left" if that bin stays apart.
 10. If repair joins no bins, the returned edges equal those that I'd get with no minimum size.
-11. Given edges come back with my outer rule, unless a closed outer edge lost its own bin.
+11. Given edges come back with my outer rule, unless a closed outer edge lost its own bin, when it's
+    `:included`.
 
 ## Other rules
 Keys and calls
@@ -33,17 +34,23 @@ Edges and ranges
   its own.
 - Edges keep an outer rule that has no effect because its end is open. Two that differ only in that
   give the same bins, but aren't equal.
-- Edges with no open end are saved with no `open` field.
+- A recipe's outer rule is `:included`, or `:own_bin` where a cut falls on a closed outer edge. So
+  the keys 1, 2, 5, 5, 5, 5 can be cut into [1, 5) and [5, 5], with the points 1 and 5.
 - No bin leaves out both of its ends, but a range that's made so is labeled "over 18 to under 65".
 
 Repair
-- A `min_size` of 0 or less repairs nothing. Low, high and missing items don't count toward it.
+- Repair comes last, and a `min_size` of 0 or less repairs nothing. All the members of an open bin
+  count toward it, and low, high and missing items don't.
 - Where rule 6 costs a kept edge, or a kept outer edge its own bin, the call still succeeds, and as
   few are lost as can be. Going up, one is lost if fewer than `min_size` items are in the bins above
   it, or in those below it back to the last kept edge that stayed. The bins are then just as if it
   hadn't been listed.
-- An entry to keep is matched by `==`, so -0.0 keeps the point 0.0, which is returned as it was
-  given.
+- The list to keep may be in any order, and a repeat counts once. An entry is matched by `==`, so
+  -0.0 keeps the point 0.0, which is returned as it was given, and a NaN equals no point. The first
+  entry that equals none is refused with `kept_edge_not_a_point(index)`, whatever `min_size` is.
+- Keeping a closed outer edge changes nothing unless it has a bin to itself, which then stays apart
+  from its neighbor if both can be filled.
+- The returned edges don't remember which were kept, and are saved like any others.
 
 Equal counts
 - When two places are equally near to the end of a share, the cut is at the lower.
