@@ -31,7 +31,7 @@ pub table Open | at_low: Bool | at_high: Bool {
 
 type End = low | high
 
-// Whether the outer edge is at this end. An open end has no edge, so it may be at neither.
+// Whether the outer edge is at this end. If its end is open there's no outer edge, at either end.
 inline fn is_outer_edge_at(end: End, owner: Owner, open: Open) -> Bool {
   match end {
     :low => owner == :below and not open.at_low

@@ -73,7 +73,7 @@ fn choose_cuts(sizes: [Int], is_kept: [Bool], min_size: Int) -> List<Int> {
       staying.push(at)
       needed = min_size
     } else if is_kept[at] and staying.last() is some(last) and not is_kept[last] {
-      // This underfilled group joins the one below, which it may as no kept cut is between them.
+      // This group is underfilled, so it joins the one below. No kept cut is between them.
       staying[staying.size - 1] = at
       needed = min_size
     }
