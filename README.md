@@ -191,7 +191,7 @@ The compiler also checks that `edges.place` allocates nothing for text keys, so 
 - Other types of key run the same code as Int and F64, but the first list isn't proved for them. Text, Decimals and times have tests.
 
 ## Running the checks
-Run these in this folder. The first two have to pass before a change lands, and each takes about a minute.
+Run these in this folder. The first two have to pass before a change lands, and each takes a minute or two.
 
 ```sh
 stet prove --thorough
