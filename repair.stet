@@ -32,7 +32,6 @@ pub fn join_sparse_bins<K: Ordered + Copy + Owned>(
   staying = choose_cuts(sizes, is_kept, min_size)
   joined = join_groups(edges, staying)
 
-  prove identical(sizes, counts(edges, keys))
   proof groups_add_up(joined, edges, keys, staying, sizes)
   proof cuts_with_room_stay(joined, edges, keys, min_size, keep, staying, sizes, is_kept)
 
@@ -120,7 +119,6 @@ fn join_groups<K: Ordered + Copy + Owned>(edges: Edges<K>, staying: [Int]) -> Ed
   cuts = staying.map(at => edges.cuts()[at])
   joined = bounds.from_cuts(edges.lowest(), cuts, edges.highest(), edges.owner, edges.outer)
 
-  prove has_same_outsiders(joined, edges)
   proof keys_stay_in_groups(joined, edges, staying)
   proof all_cuts_make_same_edges(joined, edges, staying)
 

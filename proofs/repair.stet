@@ -61,10 +61,6 @@ proof fn cuts_with_room_stay<K: Ordered + Copy + Owned>(
 
   claim keeps_cuts(joined, edges, keys, min_size, keep)
 
-  prove every at, cut in edges.cuts() {
-    if staying.has(at) { joined.cuts().has(cut) }
-  }
-
   prove every at in 0..is_kept.size {
     if has_room_by_keys(at, joined, edges, keys, min_size, keep) {
       has_room_by_sizes(at, staying, sizes, is_kept, min_size)
@@ -125,24 +121,11 @@ proof fn all_cuts_make_same_edges<K: Ordered + Copy + Owned>(
   claim if joined.bin_count() == edges.bin_count() { joined == edges }
 
   if joined.bin_count() == edges.bin_count() {
-    prove every i, at in staying { at == i } by {
-      cuts_spread(staying, 0, i)
-      cuts_spread(staying, i, staying.size - 1)
-    }
+    prove every i, at in staying { at == i }
 
+    // So the two have the same cuts, and those decide the rest.
     bounds.same_cuts_make_same_edges(joined, edges)
   }
-}
-
-// Each group has at least one bin.
-proof fn cuts_spread(staying: [Int], start: Int, end: Int) {
-  require 0 <= start <= end < staying.size,
-    every i in 1..staying.size { staying[i - 1] < staying[i] }
-  decreases end - start
-
-  claim staying[end] - staying[start] >= end - start
-
-  if start < end { cuts_spread(staying, start, end - 1) }
 }
 
 // Keeping only cuts that repair would have left anyway gives the same cuts as keeping none.
